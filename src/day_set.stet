@@ -1,0 +1,72 @@
+// A set of days, which takes a byte for each day from its start to its last member.
+
+import ./calendar { Day }
+
+pub type DaySet { pub readonly start: Day, marks: List<Bool> = [] }
+
+// Both ends are included.
+pub data Range { first: Day, last: Day }
+
+pub spec fn covers(ranges: [Range], day: Day) -> Bool {
+  any range in ranges { range.first <= day <= range.last }
+}
+
+// Makes an empty set, for days that are on or after `start`.
+pub fn DaySet.new(start: Day) -> DaySet { DaySet { start } }
+
+pub fn DaySet.has(self, day: Day) -> Bool {
+  0 <= day - @start < @marks.size and @marks[day - @start]
+}
+
+pub fn DaySet.add(edit self, day: Day) {
+  require day >= @start
+  claim every other: Day { @has(other) == (other == day or (old self).has(other)) }
+
+  @marks.grow_to(day - @start + 1, false)
+  @marks[day - @start] = true
+}
+
+// Returns the first day on or after `from` that isn't in the set, if the calendar has one.
+pub fn DaySet.first_missing(self, from: Day) -> Day? {
+  claim if result is some(missing) { missing >= from and not @has(missing) }
+  claim every day: Day {
+    if day >= from and not @has(day) { result is some(missing) and missing <= day }
+  }
+
+  var candidate = from
+  while @has(candidate) {
+    invariant candidate >= from and every day: Day {
+      if from <= day < candidate { @has(day) }
+    }
+
+    candidate = try Day.of(candidate + 1)
+  }
+
+  candidate
+}
+
+// Returns the longest runs of days in the set, in order.
+pub fn DaySet.ranges(self) -> List<Range> {
+  claim every day: Day { covers(result, day) == @has(day) }
+
+  var ranges = List<Range>()
+  for offset, is_marked in @marks {
+    invariant every day: Day { covers(ranges, day) == (day < @start + offset and @has(day)) }
+
+    if is_marked { extend(edit ranges, @start + offset) }
+  }
+
+  ranges
+}
+
+fn extend(edit ranges: List<Range>, day: Day) {
+  claim every other: Day {
+    covers(ranges, other) == (other == day or covers(old ranges, other))
+  }
+
+  if edit ranges.last() is some(range) and range.first < day and range.last == day - 1 {
+    range.last = day
+  } else {
+    ranges.push(Range { first: day, last: day })
+  }
+}
