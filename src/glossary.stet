@@ -1,0 +1,85 @@
+// The names and phrases that the editor has declared. A clue can use no others, so a misspelled
+// scene or an undefined phrase is a mistake in the notes and never a guess.
+
+import unicode
+import ./amounts { Span }
+import ./book { Event }
+import ./gaps { Gap }
+import ./patterns { Pattern }
+import ./times
+
+// Why a line of the notes can't be used.
+pub data Unreadable { reason: Text }
+
+pub type Meaning = span(Span) | age(Gap) | time(Pattern)
+
+// `definition` is as the editor wrote it, for a report to quote.
+pub data Phrase { meaning: Meaning, definition: Text }
+
+// A person's name stands for their birth.
+type Name = event(Size) | person(birth: Size)
+
+pub type Glossary {
+  pub readonly events: List<Event> = [],
+  names: Map<Text, Name> = Map(),
+  phrases: Map<Text, Phrase> = Map(),
+}
+
+// Returns text in the form that it's read in. Case, spacing, the shape of an apostrophe and a full
+// stop after a word make no difference.
+pub fn plain(text: Str) -> Text {
+  unicode.name_key(text).replace("’", "'").words().map(word => word.trim_suffix(".")).join(" ")
+}
+
+fn key(name: Str) -> Text { plain(name).trim_prefix("the ") }
+
+pub fn Glossary.add_scene(edit self, name: Str) {
+  @add_name(name, :event(@events.size))
+  @events.push(Event { name, kind: :scene })
+}
+
+pub fn Glossary.add_person(edit self, name: Str) {
+  birth = "{name}'s birth"
+  @add_name(name, :person(@events.size))
+  @add_name(birth, :event(@events.size))
+  @events.push(Event { name: birth, kind: :birth })
+}
+
+fn Glossary.add_name(edit self, name: Str, meaning: Name) {
+  if key(name).is_empty() { fail Unreadable { reason: "a name is missing" } }
+  if @names.has(key(name)) { fail Unreadable { reason: "\"{name}\" is already listed" } }
+  @names[key(name)] = meaning
+}
+
+pub fn Glossary.define(edit self, phrase: Str, range: Str) {
+  if key(phrase).is_empty() or phrase.contains(", ") {
+    fail Unreadable { reason: "a phrase needs some words, and can't have a comma" }
+  }
+
+  if @phrases.has(key(phrase)) {
+    fail Unreadable { reason: "\"{phrase}\" is already defined" }
+  }
+
+  meaning = parse_meaning(plain(range)) else fail Unreadable {
+    reason: "\"{range}\" isn't a range like \"2 to 5 weeks\", \"20 to 29 years old\" or \"June to August\"",
+  }
+
+  @phrases[key(phrase)] = Phrase { meaning, definition: "{phrase}: {range}" }
+}
+
+fn parse_meaning(text: Str) -> Meaning? {
+  if text.ends_with(" old") { return :age(try amounts.parse_age(text)) }
+  if amounts.parse_span(text) is some(span) { return :span(span) }
+  :time(try times.parse_pattern(text))
+}
+
+// Finds a scene, or a birth by a name such as "Ada's birth".
+pub fn Glossary.event(self, name: Str) -> Size? {
+  if @names.get(key(name)) is some(:event(event)) { event } else { none }
+}
+
+pub fn Glossary.birth_of(self, person: Str) -> Size? {
+  if @names.get(key(person)) is some(:person(birth)) { birth } else { none }
+}
+
+pub fn Glossary.phrase(self, text: Str) -> Phrase? { @phrases.get(key(text)) }

@@ -1,0 +1,36 @@
+test "a name is found however it's typed" {
+  var glossary = Glossary {}
+  glossary.add_scene("the fire")
+  glossary.add_person("Mrs. Brontë")
+  expect glossary.event(each("the fire", "The  Fire.", "fire")) == 0
+  expect glossary.birth_of("mrs BRONTË") == 1 and glossary.event("Mrs. Brontë’s birth") == 1
+  expect glossary.event(each("the fier", "Mrs. Brontë")) is none
+  expect glossary.birth_of("the fire") is none
+}
+
+test "a name stands for one thing" {
+  var glossary = Glossary {}
+  glossary.add_scene("Ada's birth")
+  expect glossary.add_scene("ada's birth") fails Unreadable { .. }
+  expect glossary.add_person("Ada") fails Unreadable { .. }
+  expect glossary.add_scene("") fails Unreadable { reason: "a name is missing" }
+}
+
+test "a phrase is a length of time, an age or a time of year" {
+  var glossary = Glossary {}
+  glossary.define("a few weeks", "2 to 5 weeks")
+  glossary.define("in her twenties", "20 to 29 years old")
+  glossary.define("the weekend", "Saturday or Sunday")
+  expect glossary.phrase("A few weeks")?.meaning == :span(Span { unit: :days, least: 14, most: 35 })
+  expect glossary.phrase("in her twenties")?.meaning == :age(:age(20, 29))
+  expect glossary.phrase("weekend")?.meaning == :time(:weekdays([:saturday, :sunday]))
+  expect glossary.phrase("a few days") is none
+}
+
+test "a phrase is defined once, by an exact range" {
+  var glossary = Glossary {}
+  glossary.define("a few weeks", "2 to 5 weeks")
+  expect glossary.define("A Few Weeks", "3 weeks") fails Unreadable { .. }
+  expect glossary.define("a while", each("a few weeks", "5 to 2 weeks", "")) fails Unreadable { .. }
+  expect glossary.define(each("", "soon, perhaps"), "3 weeks") fails Unreadable { .. }
+}
