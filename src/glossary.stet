@@ -25,6 +25,8 @@ pub type Glossary {
   phrases: Map<Text, Phrase> = Map(),
 }
 
+pub fn Glossary.new() -> Glossary { Glossary {} }
+
 // Returns text in the form that it's read in. Case, spacing, the shape of an apostrophe and a full
 // stop after a word make no difference.
 pub fn plain(text: Str) -> Text {

@@ -1,5 +1,5 @@
 test "a name is found however it's typed" {
-  var glossary = Glossary {}
+  var glossary = Glossary.new()
   glossary.add_scene("the fire")
   glossary.add_person("Mrs. Brontë")
   expect glossary.event(each("the fire", "The  Fire.", "fire")) == 0
@@ -9,7 +9,7 @@ test "a name is found however it's typed" {
 }
 
 test "a name stands for one thing" {
-  var glossary = Glossary {}
+  var glossary = Glossary.new()
   glossary.add_scene("Ada's birth")
   expect glossary.add_scene("ada's birth") fails Unreadable { .. }
   expect glossary.add_person("Ada") fails Unreadable { .. }
@@ -17,7 +17,7 @@ test "a name stands for one thing" {
 }
 
 test "a phrase is a length of time, an age or a time of year" {
-  var glossary = Glossary {}
+  var glossary = Glossary.new()
   glossary.define("a few weeks", "2 to 5 weeks")
   glossary.define("in her twenties", "20 to 29 years old")
   glossary.define("the weekend", "Saturday or Sunday")
@@ -28,7 +28,7 @@ test "a phrase is a length of time, an age or a time of year" {
 }
 
 test "a phrase is defined once, by an exact range" {
-  var glossary = Glossary {}
+  var glossary = Glossary.new()
   glossary.define("a few weeks", "2 to 5 weeks")
   expect glossary.define("A Few Weeks", "3 weeks") fails Unreadable { .. }
   expect glossary.define("a while", each("a few weeks", "5 to 2 weeks", "")) fails Unreadable { .. }

@@ -1,0 +1,176 @@
+// Reads a sentence such as "the wedding is on a Saturday in June, three weeks after the fire".
+// Each part of it becomes a statement of its own, so that a clash can point to just that part.
+
+import ./amounts { Span }
+import ./facts { Fact }
+import ./glossary { Glossary, Unreadable, plain }
+import ./patterns { Pattern }
+import ./times { Side }
+
+// `wording` is a whole sentence, and ends with the definition of any phrase in it.
+pub data Statement { wording: Text, fact: Fact }
+
+// A value that was read, and the definition that it came from if it was a phrase.
+data Reading<T> { value: T, definition: Text? = none }
+
+// `sentence` has one space between its words.
+pub fn read_sentence(glossary: Glossary, sentence: Str) -> List<Statement> {
+  for (subject, verb, rest) in cuts(sentence, ["is", "was"]) {
+    if glossary.event(subject) is some(event) {
+      return read_parts(glossary, event, "{subject} {verb}", rest)
+    }
+
+    birth = glossary.birth_of(subject) else continue
+    if rest.cut(' ') is (first, some(parts)) and plain(first) == "born" {
+      return read_parts(glossary, birth, "{subject} {verb} {first}", parts)
+    }
+
+    for (age, _, scene) in cuts(rest, ["at", "in", "during"]) {
+      event = glossary.event(scene) else continue
+      return [statement(sentence, read_age(glossary, event, birth, age))]
+    }
+
+    refuse("expected \"{subject} {verb} born ...\", or an age and then \"at\" a listed scene")
+  }
+
+  (subject, _, _) = cuts(sentence, ["is", "was"]).first() else {
+    refuse("a clue needs \"is\" or \"was\", as in \"the fire is in May\"")
+  }
+
+  refuse("\"{subject}\" isn't a listed scene or person")
+}
+
+fn read_parts(glossary: Glossary, event: Size, opening: Str, parts: Str) -> List<Statement> {
+  var statements = List<Statement>()
+  for written in parts.split_text(", ") {
+    part = written.trim_prefix("and ")
+    if read_weekday_and_date(glossary, part) is some(halves) {
+      for (words, pattern) in halves {
+        statements.push(statement("{opening} {words}", falls(event, pattern)))
+      }
+    } else {
+      statements.push(statement("{opening} {part}", read_part(glossary, event, part)))
+    }
+  }
+
+  statements
+}
+
+// Splits "on a Saturday in June" or "on Friday the 13th" in two. Other parts need a comma between
+// them, because "a week after the fire in June" could be read in two ways.
+fn read_weekday_and_date(glossary: Glossary, part: Str) -> [(Text, Reading<Pattern>); 2]? {
+  if read_pattern(glossary, part) is not none { return none }
+  for at, byte in part.bytes {
+    if byte != ' ' { continue }
+    (start, end) = (part[..at], part[at + 1..])
+    weekday = read_pattern(glossary, start) else continue
+    if weekday.value is :weekdays(_) and read_pattern(glossary, end) is some(date) {
+      return [(start, weekday), (end, date)]
+    }
+  }
+
+  none
+}
+
+fn read_part(glossary: Glossary, event: Size, part: Str) -> Reading<Fact> {
+  if read_pattern(glossary, part) is some(pattern) { return falls(event, pattern) }
+
+  text = plain(part)
+  if text.strip_prefix("on the same day as ") is some(name) {
+    anchor = glossary.event(name) else refuse("\"{name}\" isn't a listed scene or birth")
+    return Reading { value: :follows(event, anchor, :elapsed(:days, 0, 0)) }
+  }
+
+  if text.strip_prefix("when ") is some(clause) {
+    for (person, _, age) in cuts(clause, ["is", "was"]) {
+      if glossary.birth_of(person) is some(birth) { return read_age(glossary, event, birth, age) }
+    }
+
+    refuse("expected a listed person and an age in \"{part}\"")
+  }
+
+  read_order(glossary, event, part)
+}
+
+// Reads "after the fire", "on or before the fire" or "three weeks after the fire".
+fn read_order(glossary: Glossary, event: Size, part: Str) -> Reading<Fact> {
+  for side in Side.all {
+    anchor = glossary.event(plain(part).strip_prefix(side.words) else continue) else continue
+    span = Span { unit: :days, least: side.least_days, most: none }
+    return Reading { value: follows(event, anchor, span, side.is_later) }
+  }
+
+  splits = cuts(part, ["after", "before"])
+  for (length, word, name) in splits {
+    anchor = glossary.event(name) else continue
+    span = read_span(glossary, length)
+    fact = follows(event, anchor, span.value, plain(word) == "after")
+    return Reading { value: fact, definition: span.definition }
+  }
+
+  (length, _, name) = splits.first() else refuse_undefined(part, "a date or a weekday")
+  or_date = if plain(length) is "" | "on or" { ", or a real date with its year" } else { "" }
+  refuse("\"{name}\" isn't a listed scene or birth{or_date}")
+}
+
+// In the next three, the editor's definition comes before any meaning that's built in.
+
+fn read_pattern(glossary: Glossary, text: Str) -> Reading<Pattern>? {
+  phrase = glossary.phrase(text) else glossary.phrase(times.without_preposition(plain(text)))
+  if phrase is some(found) and found.meaning is :time(pattern) {
+    return Reading { value: pattern, definition: found.definition }
+  }
+
+  Reading { value: try times.parse_pattern(plain(text)) }
+}
+
+fn read_span(glossary: Glossary, text: Str) -> Reading<Span> {
+  if glossary.phrase(text) is some(found) and found.meaning is :span(span) {
+    return Reading { value: span, definition: found.definition }
+  }
+
+  Reading { value: amounts.parse_span(plain(text)) else refuse_undefined(text, "a length of time") }
+}
+
+fn read_age(glossary: Glossary, event: Size, birth: Size, text: Str) -> Reading<Fact> {
+  if glossary.phrase(text) is some(found) and found.meaning is :age(age) {
+    return Reading { value: :follows(event, birth, age), definition: found.definition }
+  }
+
+  age = amounts.parse_age(plain(text)) else refuse_undefined(text, "an age")
+  Reading { value: :follows(event, birth, age) }
+}
+
+fn falls(event: Size, pattern: Reading<Pattern>) -> Reading<Fact> {
+  Reading { value: :falls(event, pattern.value), definition: pattern.definition }
+}
+
+fn follows(event: Size, anchor: Size, span: Span, is_later: Bool) -> Fact {
+  :follows(event, anchor, if is_later { span.after() } else { span.before() })
+}
+
+fn statement(words: Str, reading: Reading<Fact>) -> Statement {
+  aside = if reading.definition is some(definition) { " ({definition})" } else { "" }
+  Statement { wording: "{words}{aside}", fact: reading.value }
+}
+
+// Returns each way to cut `text` at one of the keywords, since a name may have one in it too.
+fn cuts(text: Str, keywords: [Str]) -> List<(Text, Text, Text)> {
+  words = text.words().list()
+  var found = List<(Text, Text, Text)>()
+  for at, word in words {
+    if keywords.has(plain(word)) {
+      found.push((words[..at].join(" "), word, words[at + 1..].join(" ")))
+    }
+  }
+
+  found
+}
+
+fn refuse(reason: Str) -> never { fail Unreadable { reason } }
+
+fn refuse_undefined(text: Str, kind: Str) -> never {
+  refuse(
+    "can't read \"{text}\" as {kind}. If it's a vague phrase, give its range in a \"define\" line"
+  )
+}

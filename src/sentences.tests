@@ -1,0 +1,116 @@
+import ./gaps { Gap }
+
+const fire = 0
+const wedding = 1
+const night = 2
+const ada = 3
+
+fn sample() -> Glossary {
+  var glossary = Glossary.new()
+  for name in ["the fire", "the wedding", "the night before Ada is found"] {
+    glossary.add_scene(name)
+  }
+
+  glossary.add_person("Ada")
+  glossary.define("a few weeks", "2 to 5 weeks")
+  glossary.define("a month", "28 to 31 days")
+  glossary.define("in her twenties", "20 to 29 years old")
+  glossary.define("Christmas", "25 December")
+  glossary
+}
+
+fn facts_in(sentence: Str) -> List<Fact> {
+  read_sentence(sample(), sentence).map(each => each.fact)
+}
+
+fn wordings(sentence: Str) -> List<Text> {
+  read_sentence(sample(), sentence).map(each => each.wording)
+}
+
+fn wedding_from_fire(least: Int?, most: Int?) -> List<Fact> {
+  [:follows(wedding, fire, :elapsed(:days, least, most))]
+}
+
+fn refusal(sentence: Str) -> Text {
+  _ = facts_in(sentence) catch e { return e.reason }
+  ""
+}
+
+test "the spec's sentence is four statements" {
+  sentence =
+    "the wedding is on a Saturday in June, three weeks after the fire, when Ada is nineteen"
+  expect wordings(sentence) == [
+    "the wedding is on a Saturday",
+    "the wedding is in June",
+    "the wedding is three weeks after the fire",
+    "the wedding is when Ada is nineteen",
+  ]
+
+  expect facts_in(sentence) == [
+    :falls(wedding, :weekdays([:saturday])),
+    :falls(wedding, times.parse_pattern("june") else panic("it's a month")),
+    :follows(wedding, fire, :elapsed(:days, 21, 21)),
+    :follows(wedding, ada, :age(19, 19)),
+  ]
+}
+
+test "the order of two events" {
+  expect facts_in("the wedding is after the fire") == wedding_from_fire(1, none)
+  expect facts_in("the wedding is before the fire") == wedding_from_fire(none, -1)
+  expect facts_in("the wedding is on or after the fire") == wedding_from_fire(0, none)
+  expect facts_in("the wedding is on or before the fire") == wedding_from_fire(none, 0)
+  expect facts_in("the wedding is on the same day as the fire") == wedding_from_fire(0, 0)
+  expect facts_in("The Wedding WAS the day before the fire") == wedding_from_fire(-1, -1)
+}
+
+test "births and ages" {
+  expect facts_in("Ada is at least 18 at the fire") == [:follows(fire, ada, :age(18, none))]
+  expect facts_in(each("Ada was born on Friday the 13th", "Ada's birth is a Friday, and the 13th"))
+    == [:falls(ada, :weekdays([:friday])), :falls(ada, :day_of_month(13))]
+}
+
+test "a name may have keywords in it" {
+  expect facts_in("the night before Ada is found is 2 days after the fire")
+    == [:follows(night, fire, :elapsed(:days, 2, 2))]
+  expect facts_in("the fire is 2 days after the night before Ada is found")
+    == [:follows(fire, night, :elapsed(:days, 2, 2))]
+}
+
+test "a phrase means what the editor defined, even if it has a meaning already" {
+  expect facts_in("the wedding is a few weeks after the fire") == wedding_from_fire(14, 35)
+  expect facts_in("the wedding is a month before the fire") == wedding_from_fire(-31, -28)
+  expect facts_in("Ada is in her twenties in the fire") == [:follows(fire, ada, :age(20, 29))]
+  expect facts_in("the fire is at Christmas") == facts_in("the fire is on 25 December")
+  expect wordings("the fire is at Christmas")
+    == ["the fire is at Christmas (Christmas: 25 December)"]
+}
+
+test "a phrase that isn't defined, or not as that kind of thing, means nothing" {
+  expect refusal("the wedding is a few days after the fire")
+    .starts_with("can't read \"a few days\" as a length of time")
+  expect refusal("the wedding is Christmas after the fire")
+    .starts_with("can't read \"Christmas\" as a length of time")
+  expect refusal("the fire is in summer").starts_with("can't read \"in summer\" as a date")
+  expect refusal("Ada is about 20 at the fire").starts_with("can't read \"about 20\" as an age")
+}
+
+test "a name that isn't listed is refused" {
+  expect refusal("the fier is in May") == "\"the fier\" isn't a listed scene or person"
+  expect refusal("the fire is a week after Ada") == "\"Ada\" isn't a listed scene or birth"
+  expect refusal("the fire is when Ida is 5").starts_with("expected a listed person")
+  expect refusal("Ada is 5 at the ball").starts_with("expected \"Ada is born ...\"")
+}
+
+test "no words are skipped" {
+  expect refusal(
+    each(
+      "the fire",
+      "the fire is",
+      "the fire is in May, , in 1912",
+      "the fire is not in May",
+      "the fire is in May or June",
+      "the wedding is a week after the fire in June",
+      "Ada is 19 at the wedding, in June",
+    )
+  ) != ""
+}
