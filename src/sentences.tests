@@ -1,5 +1,3 @@
-import ./gaps { Gap }
-
 const fire = 0
 const wedding = 1
 const night = 2

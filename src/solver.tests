@@ -1,4 +1,3 @@
-import ./gaps { Gap }
 import ./helpers { day }
 
 fn earliest(event_count: Size, facts: List<Fact>) -> List<Day>? {

@@ -1,0 +1,78 @@
+import server/scenarios { CommandResult, run_command }
+
+const example: [u8] = embed "../examples/ada.txt"
+
+fn with_tool(scene: fn()) {
+  files: [(Str, [u8])] = [("ada.txt", example), ("latin1.txt", [0xe9])]
+  scenarios.run(main, autostart: false, files: files, scene)
+}
+
+test "prints the dates that are left" with scenarios {
+  stdout = """
+    No clash in 8 clues.
+
+    the fire: 4 possible days
+      Saturdays from 1 Jun 1912 to 8 Jun 1912
+      Saturdays from 17 May 1913 to 24 May 1913
+
+    the wedding: 4 possible days
+      Saturdays from 22 Jun 1912 to 29 Jun 1912
+      Saturdays from 7 Jun 1913 to 14 Jun 1913
+
+    the inquest: 4 possible days
+      Mondays from 17 Jun 1912 to 24 Jun 1912
+      Mondays from 2 Jun 1913 to 9 Jun 1913
+
+    Ada's birth: 1 possible day
+      Tue 20 Jun 1893
+
+    """
+  with_tool(() => { expect run_command("ada.txt") == CommandResult { stdout } })
+}
+
+test "prints a clash, and exits with 1" with scenarios {
+  input = "{example.utf8_lossy()}p. 88: the fire is on a Sunday\n"
+  stdout = """
+    With every scene in 1910 to 1914, these clues cannot all be true:
+      p. 12: the wedding is on a Saturday [line 8]
+      p. 12: the wedding is three weeks after the fire [line 8]
+      p. 88: the fire is on a Sunday [line 10]
+
+    """
+  with_tool(() => {
+    expect run_command("-", input: input) == CommandResult { exit_code: 1, stdout }
+  })
+}
+
+test "checks nothing while the notes have mistakes" with scenarios {
+  stderr = """
+    timeline: give the book's years, as in "years: 1910 to 1914"
+    timeline: line 2: "the fier" isn't a listed scene or person
+
+    """
+  with_tool(() => {
+    expect run_command("-", input: "scene: the fire\np. 1: the fier is in May")
+      == CommandResult { exit_code: 2, stderr }
+  })
+}
+
+test "--all lists every range" with scenarios {
+  input = "years: 1912\nscene: the fire\np. 1: the fire is on the 13th"
+  with_tool(() => {
+    expect run_command("-", input: input).stdout.ends_with("(--all lists them)\n")
+    expect run_command("--all -", input: input).stdout.ends_with("  Fri 13 Dec 1912\n")
+  })
+}
+
+test "a file that can't be read, or a wrong command line, exits with 2" with scenarios {
+  with_tool(() => {
+    expect run_command("none.txt")
+      == CommandResult { exit_code: 2, stderr: "timeline: \"none.txt\": no such file or folder\n" }
+    expect run_command("latin1.txt") == CommandResult {
+      exit_code: 2,
+      stderr: "timeline: save the notes as plain text, in UTF-8\n",
+    }
+
+    expect run_command("").exit_code == 2 and run_command("--nope ada.txt").exit_code == 2
+  })
+}
