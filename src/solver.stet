@@ -10,10 +10,35 @@ import ./worklist { Worklist }
 
 // `watchers` has, for each event, the positions of the facts that are about it.
 pub type Network { pub readonly facts: List<Fact>, watchers: List<List<Size>> }
+  claim every at, fact in @facts { is_watched(@watchers, fact, at) }
+
+spec fn is_watched(watchers: [List<Size>], fact: Fact, at: Int) -> Bool {
+  (first, second) = fact.events()
+  first < watchers.size
+    and watchers[first].has(at)
+    and second < watchers.size
+    and watchers[second].has(at)
+}
+
+pub spec fn Network.event_count(self) -> Int { @watchers.size }
+
+pub spec fn Network.allows(self, timeline: [Day]) -> Bool {
+  timeline.size == @event_count() and all_hold(@facts, timeline)
+}
+
+// Whether a fact holds, or is still to be looked at.
+pub spec fn is_in_hand(fact: Fact, days: [Day], unchecked: Worklist) -> Bool {
+  fact.holds(days) or unchecked.has(fact.events().0) or unchecked.has(fact.events().1)
+}
 
 pub fn Network.new(event_count: Size, take facts: List<Fact>) -> Network {
+  claim result.event_count() == event_count and result.facts == old facts
+
   var watchers = List.filled(event_count, List<Size>())
   for at, fact in facts {
+    invariant watchers.size == event_count
+    invariant every done in 0..at { is_watched(watchers, facts[done], done) }
+
     (first, second) = fact.events()
     watchers[first].push(at)
     if second != first { watchers[second].push(at) }
@@ -22,26 +47,57 @@ pub fn Network.new(event_count: Size, take facts: List<Fact>) -> Network {
   Network { facts, watchers }
 }
 
+// Returns none if no timeline fits.
 pub fn Network.earliest_timeline(self) -> List<Day>? {
+  claim if result is some(earliest) { @allows(earliest) }
+  claim every timeline: List<Day> {
+    if @allows(timeline) {
+      result is some(earliest) and is_no_earlier(timeline, earliest)
+    }
+  }
+
   event_count = @watchers.size
   var days: List<Day> = List.filled(event_count, 0)
   var unchecked = Worklist.new(event_count), moved = Worklist.new(event_count)
-  for event in 0..event_count { unchecked.add(event) }
+  for event in 0..event_count {
+    invariant every done in 0..event { unchecked.has(done) }
+
+    unchecked.add(event)
+  }
+
   if @settle(edit days, edit unchecked, edit moved) { days } else { none }
 }
 
 // Postpones events until every fact holds, and adds them to `moved`. Returns false if that can't
-// be done. A fact that doesn't hold at the start has to be about an event in `unchecked`.
+// be done.
 pub fn Network.settle(
   self,
   edit days: List<Day>,
   edit unchecked: Worklist,
   edit moved: Worklist,
 ) -> Bool {
+  proved require days.size == @event_count()
+  proved require every fact in @facts { is_in_hand(fact, days, unchecked) }
+  claim if result { @allows(days) }
+  claim is_no_earlier(days, old days)
+  claim every timeline: List<Day> {
+    if @allows(timeline) and is_no_earlier(timeline, old days) {
+      result and is_no_earlier(timeline, days)
+    }
+  }
+
   loop {
+    invariant @passes_nothing(old days, days)
+    invariant every fact in @facts { is_in_hand(fact, days, unchecked) }
+
     next = unchecked.pop() else return true
     moved.add(next)
-    for at in @watchers[next] {
+    for done, at in @watchers[next] {
+      invariant @passes_nothing(old days, days)
+      invariant every position, fact in @facts {
+        is_in_hand(fact, days, unchecked) or @watchers[next][done..].has(position)
+      }
+
       match @facts[at].demand(days) {
         :nothing => {}
         :impossible => return false
@@ -51,5 +107,12 @@ pub fn Network.settle(
         }
       }
     }
+  }
+}
+
+// Whether moving the events from `start` to `days` went past no timeline that fits.
+spec fn Network.passes_nothing(self, start: [Day], days: [Day]) -> Bool {
+  is_no_earlier(days, start) and every timeline: List<Day> {
+    if @allows(timeline) and is_no_earlier(timeline, start) { is_no_earlier(timeline, days) }
   }
 }
