@@ -1,7 +1,8 @@
 // What the editor has noted about a book.
 
 import ./calendar { Day, Year }
-import ./facts { Fact }
+import ./facts { Fact, all_hold }
+import ./patterns { Pattern }
 
 pub type Kind = scene | birth
 pub data Event { name: Text, kind: Kind }
@@ -12,14 +13,48 @@ pub data Clue { page: Int, line: Int, wording: Text, fact: Fact }
 
 pub data Book { years: Years, events: List<Event>, clues: List<Clue> }
 
+// Whether a timeline has every scene in the book's years, and makes all of `clues` true.
+pub spec fn Book.fits(self, clues: [Clue], timeline: [Day]) -> Bool {
+  timeline.size == @events.size
+    and (every clue in clues { clue.fact.holds(timeline) })
+    and every number, event in @events {
+      if event.kind is :scene {
+        @years.first <= calendar.year_of(timeline[number]) <= @years.last
+      }
+    }
+}
+
 // Returns what a timeline has to satisfy if it's to fit the book's years and these clues.
 pub fn Book.facts_with(self, clues: [Clue]) -> List<Fact> {
-  first_day = calendar.month_start((@years.first - 1) * 12)
-  last_day = calendar.month_start(@years.last * 12) - 1
+  claim every timeline: List<Day> {
+    @fits(clues, timeline) == (timeline.size == @events.size and all_hold(result, timeline))
+  }
+
+  years = @years.pattern()
   var facts = clues.map(clue => clue.fact)
   for number, event in @events {
-    if event.kind is :scene { facts.push(:falls(number, :period(first_day, last_day))) }
+    invariant every timeline: List<Day> {
+      if timeline.size == @events.size {
+        all_hold(facts, timeline)
+          == ((every clue in clues { clue.fact.holds(timeline) }) and every done in 0..number {
+            if @events[done].kind is :scene { years.matches(timeline[done]) }
+          })
+      }
+    }
+
+    if event.kind is :scene { facts.push(:falls(number, years)) }
   }
 
   facts
+}
+
+fn Years.pattern(self) -> Pattern {
+  claim every day: Day {
+    result.matches(day) == (@first <= calendar.year_of(day) <= @last)
+  } by {
+    calendar.is_before_month(day, (@first - 1) * 12)
+    calendar.is_before_month(day, @last * 12)
+  }
+
+  :period(calendar.month_start((@first - 1) * 12), calendar.month_start(@last * 12) - 1)
 }

@@ -72,6 +72,13 @@ pub proof fn is_in_one_month(day: Int, month: Int) {
   months_are_in_order(month_of(day), month)
 }
 
+pub proof fn is_before_month(day: Int, month: Int) {
+  claim (month_of(day) < month) == (day < start_of(month))
+
+  months_are_in_order(month_of(day) + 1, month)
+  months_are_in_order(month, month_of(day))
+}
+
 // ---- Working it out
 
 // Counts years from March, which puts each leap day at the end of one.
