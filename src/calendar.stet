@@ -60,23 +60,17 @@ pub proof fn months_are_in_order(earlier: Int, later: Int) {
   claim if earlier < later { start_of(earlier) + length_of(earlier) <= start_of(later) }
   decreases later - earlier
 
-  months_adjoin(later - 1)
   if earlier + 1 < later { months_are_in_order(earlier, later - 1) }
 }
 
 pub proof fn is_in_one_month(day: Int, month: Int) {
   claim (month_of(day) == month) == (start_of(month) <= day < start_of(month) + length_of(month))
 
-  months_adjoin(month_of(day))
   months_are_in_order(month, month_of(day))
-  months_are_in_order(month_of(day), month)
 }
 
 pub proof fn is_before_month(day: Int, month: Int) {
   claim (month_of(day) < month) == (day < start_of(month))
-
-  months_are_in_order(month_of(day) + 1, month)
-  months_are_in_order(month, month_of(day))
 }
 
 // ---- Working it out
@@ -103,10 +97,7 @@ proof fn formula_is_right(month: Int) {
     formula_adds_a_month(month - 1)
   }
 
-  if month < 0 {
-    formula_is_right(month + 1)
-    formula_adds_a_month(month)
-  }
+  if month < 0 { formula_is_right(month + 1) }
 }
 
 pub fn month_start(month: Int) -> Int {
@@ -121,7 +112,6 @@ pub fn month_start(month: Int) -> Int {
 pub fn month_length(month: Int) -> Int {
   claim result == length_of(month)
 
-  proof months_adjoin(month)
   month_start(month + 1) - month_start(month)
 }
 
@@ -131,13 +121,8 @@ pub fn month_holding(day: Int) -> Int {
   // 400 years have 4,800 months and 146,097 days, so this is at most a month out.
   var month = (day * 4800).floor_div(146_097)
   while day < month_start(month) { month -= 1 }
-  while day >= month_start(month + 1) {
-    invariant start_of(month) <= day
+  while day >= month_start(month + 1) { month += 1 }
 
-    month += 1
-  }
-
-  proof months_adjoin(month)
   proof is_in_one_month(day, month)
   month
 }

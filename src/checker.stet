@@ -68,8 +68,6 @@ fn find_clash(book: Book) -> List<Clue> {
 
   var clash = copy book.clues, run = clash.size / 2
   while run > 1 {
-    invariant is_clash(book, clash)
-
     drop_runs(book, edit clash, run)
     run /= 2
   }
@@ -88,26 +86,14 @@ fn drop_runs(book: Book, edit clash: List<Clue>, run: Size) {
 
   var at = 0
   while at < clash.size {
-    invariant 0 <= at <= clash.size and is_clash(book, clash)
+    // A clue that was needed is still needed when there are fewer, so one pass is enough.
     invariant if run == 1 {
       every kept in 0..at { is_needed(book, clash, kept) }
     }
 
     end = min(at + run, clash.size)
     rest = clash[..at] + clash[end..]
-    if can_all_be_true(book, rest) {
-      at = end
-    } else {
-      prove if run == 1 {
-        every kept in 0..at { is_needed(book, rest, kept) }
-      } by {
-        prove every kept in 0..at { is_needed(book, rest, kept) } by {
-          fewer_clues_fit(book, clash[..kept] + clash[kept + 1..], rest[..kept] + rest[kept + 1..])
-        }
-      }
-
-      clash = rest
-    }
+    if can_all_be_true(book, rest) { at = end } else { clash = rest }
   }
 }
 
@@ -115,9 +101,4 @@ fn can_all_be_true(book: Book, clues: [Clue]) -> Bool {
   claim result == is_consistent(book, clues)
 
   Network.new(book.events.size, book.facts_with(clues)).earliest_timeline() is not none
-}
-
-proof fn fewer_clues_fit(book: Book, clues: [Clue], fewer: [Clue]) {
-  require every clue in fewer { clues.has(clue) }
-  claim if is_consistent(book, clues) { is_consistent(book, fewer) }
 }

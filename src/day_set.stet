@@ -34,13 +34,7 @@ pub fn DaySet.first_missing(self, from: Day) -> Day? {
   }
 
   var candidate = from
-  while @has(candidate) {
-    invariant candidate >= from and every day: Day {
-      if from <= day < candidate { @has(day) }
-    }
-
-    candidate = try Day.of(candidate + 1)
-  }
+  while @has(candidate) { candidate = try Day.of(candidate + 1) }
 
   candidate
 }
@@ -51,8 +45,6 @@ pub fn DaySet.ranges(self) -> List<Range> {
 
   var ranges = List<Range>()
   for offset, is_marked in @marks {
-    invariant every day: Day { covers(ranges, day) == (day < @start + offset and @has(day)) }
-
     if is_marked { extend(edit ranges, @start + offset) }
   }
 

@@ -144,7 +144,6 @@ proof fn months_keep_order(earlier: Int, later: Int, count: Int) {
   require earlier <= later
   claim moved(earlier, count, :months) <= moved(later, count, :months)
 
-  calendar.months_adjoin(month_of(later))
   calendar.months_are_in_order(month_of(later), month_of(earlier))
   calendar.months_are_in_order(month_of(earlier) + count, month_of(later) + count)
 }
@@ -154,8 +153,6 @@ proof fn reaching_by_months(day: Int, count: Int, target: Int) {
   claim (moved(day, count, :months) >= target)
     == (day >= start_of(month) + min(day_of_month(target) - 1, length_of(month)))
 
-  calendar.months_adjoin(month_of(day))
-  calendar.months_adjoin(month_of(target))
   calendar.months_are_in_order(month_of(day), month)
   calendar.months_are_in_order(month, month_of(day))
   calendar.months_are_in_order(month_of(day) + count, month_of(target))
@@ -165,7 +162,6 @@ proof fn reaching_by_months(day: Int, count: Int, target: Int) {
 proof fn birthdays_are_whole_years(birth: Day, day: Day, years: Int) {
   claim (age_on(birth, day) >= years) == (day >= moved(birth, 12 * years, :months))
 
-  calendar.months_adjoin(month_of(day))
   calendar.months_are_in_order(month_of(day), month_of(birth) + 12 * years)
   calendar.months_are_in_order(month_of(birth) + 12 * years, month_of(day))
 }

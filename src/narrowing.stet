@@ -29,13 +29,11 @@ pub fn possible_days(network: Network) -> List<List<Range>>? {
   // Early events go first, because moving them tends to move the later ones as well.
   events = List.filled_by(earliest.size, event => event).sorted_by(event => earliest[event])
   for done, event in events {
-    invariant are_all_possible(network, found)
     invariant every swept in events[..done] { has_all_days(network, found, swept) }
 
     sweep(network, earliest, event, edit found)
   }
 
-  prove every event in 0..earliest.size { events.has(event) }
   found.map(days => days.ranges())
 }
 
@@ -54,8 +52,6 @@ fn sweep(network: Network, earliest: [Day], event: Size, edit found: List<DaySet
   var unchecked = Worklist.new(days.size), moved = Worklist.new(days.size)
   loop {
     invariant network.allows(days) and are_all_possible(network, found)
-    invariant keeps_days(old found, found)
-    invariant event < days.size
     invariant every timeline: List<Day> {
       if network.allows(timeline) {
         found[event].has(timeline[event]) or is_no_earlier(timeline, days)

@@ -35,11 +35,6 @@ pub fn Pattern.first_from(self, start: Day) -> Day? {
 
   var candidate = start
   loop {
-    invariant candidate >= start
-    invariant every day: Day {
-      if start <= day < candidate { not @matches(day) }
-    }
-
     next = @skip(candidate)
     if next == candidate { return candidate }
     candidate = try Day.of(next)
@@ -82,7 +77,6 @@ fn skip_to_season(first: MonthDay, last: MonthDay, day: Day) -> Int {
   if today.month == first.month { return day + 1 }
 
   month = calendar.month_holding(day)
-  proof calendar.months_adjoin(month)
   prove every skipped: Day {
     if day <= skipped < calendar.start_of(month + 1) { calendar.month_of(skipped) == month }
   } by {

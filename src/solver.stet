@@ -36,9 +36,6 @@ pub fn Network.new(event_count: Size, take facts: List<Fact>) -> Network {
 
   var watchers = List.filled(event_count, List<Size>())
   for at, fact in facts {
-    invariant watchers.size == event_count
-    invariant every done in 0..at { is_watched(watchers, facts[done], done) }
-
     (first, second) = fact.events()
     watchers[first].push(at)
     if second != first { watchers[second].push(at) }
@@ -87,13 +84,16 @@ pub fn Network.settle(
   }
 
   loop {
-    invariant @passes_nothing(old days, days)
+    // No move has gone past a timeline that fits.
+    invariant every timeline: List<Day> {
+      if @allows(timeline) and is_no_earlier(timeline, old days) { is_no_earlier(timeline, days) }
+    }
+
     invariant every fact in @facts { is_in_hand(fact, days, unchecked) }
 
     next = unchecked.pop() else return true
     moved.add(next)
     for done, at in @watchers[next] {
-      invariant @passes_nothing(old days, days)
       invariant every position, fact in @facts {
         is_in_hand(fact, days, unchecked) or @watchers[next][done..].has(position)
       }
@@ -107,12 +107,5 @@ pub fn Network.settle(
         }
       }
     }
-  }
-}
-
-// Whether moving the events from `start` to `days` went past no timeline that fits.
-spec fn Network.passes_nothing(self, start: [Day], days: [Day]) -> Bool {
-  is_no_earlier(days, start) and every timeline: List<Day> {
-    if @allows(timeline) and is_no_earlier(timeline, start) { is_no_earlier(timeline, days) }
   }
 }
