@@ -42,8 +42,7 @@ pub fn read_sentence(glossary: Glossary, sentence: Str) -> List<Statement> {
 
 fn read_parts(glossary: Glossary, event: Size, opening: Str, parts: Str) -> List<Statement> {
   var statements = List<Statement>()
-  for written in parts.split_text(", ") {
-    part = written.trim_prefix("and ")
+  for part in split_parts(parts) {
     if read_weekday_and_date(glossary, part) is some(halves) {
       for (words, pattern) in halves {
         statements.push(statement("{opening} {words}", falls(event, pattern)))
@@ -54,6 +53,21 @@ fn read_parts(glossary: Glossary, event: Size, opening: Str, parts: Str) -> List
   }
 
   statements
+}
+
+// Splits at commas, except the one in "June 14, 1912". By itself, that year would be taken for the
+// subject's, which is wrong for "after June 14, 1912".
+fn split_parts(text: Str) -> List<Text> {
+  var parts = List<Text>()
+  for piece in text.split_text(", ") {
+    if times.parse_year(piece) is not none and edit parts.last() is some(previous) {
+      previous.add(" {piece}")
+    } else {
+      parts.push(piece.trim_prefix("and "))
+    }
+  }
+
+  parts
 }
 
 // Splits "on a Saturday in June" or "on Friday the 13th" in two. Other parts need a comma between

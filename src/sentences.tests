@@ -67,6 +67,13 @@ test "births and ages" {
     == [:falls(ada, :weekdays([:friday])), :falls(ada, :day_of_month(13))]
 }
 
+test "a year after a comma belongs to the date before it" {
+  expect facts_in("the fire is after June 14, 1912") == facts_in("the fire is after 14 June 1912")
+  expect wordings("the fire is on Friday, June 14, 1912")
+    == ["the fire is on Friday", "the fire is June 14 1912"]
+  expect refusal("the fire is from December 20 to January 5, 1912") != ""
+}
+
 test "a name may have keywords in it" {
   expect facts_in("the night before Ada is found is 2 days after the fire")
     == [:follows(night, fire, :elapsed(:days, 2, 2))]
