@@ -15,7 +15,9 @@ data Reading<T> { value: T, definition: Text? = none }
 
 // `sentence` has one space between its words.
 pub fn read_sentence(glossary: Glossary, sentence: Str) -> List<Statement> {
-  for (subject, verb, rest) in cuts(sentence, ["is", "was"]) {
+  // The longest subject comes first, since "Ada" may be a person and "Ada is found" a scene.
+  splits = cuts(sentence, ["is", "was"])
+  for (subject, verb, rest) in reverse splits {
     if glossary.event(subject) is some(event) {
       return read_parts(glossary, event, "{subject} {verb}", rest)
     }
@@ -33,7 +35,7 @@ pub fn read_sentence(glossary: Glossary, sentence: Str) -> List<Statement> {
     refuse("expected \"{subject} {verb} born ...\", or an age and then \"at\" a listed scene")
   }
 
-  (subject, _, _) = cuts(sentence, ["is", "was"]).first() else {
+  (subject, _, _) = splits.first() else {
     refuse("a clue needs \"is\" or \"was\", as in \"the fire is in May\"")
   }
 

@@ -81,6 +81,13 @@ test "a name may have keywords in it" {
     == [:follows(fire, night, :elapsed(:days, 2, 2))]
 }
 
+test "a scene's name may begin with a person's" {
+  var glossary = sample()
+  glossary.add_scene("Ada is found")
+  expect read_sentence(glossary, "Ada is found is on a Monday").map(each => each.fact)
+    == [:falls(4, :weekdays([:monday]))]
+}
+
 test "a phrase means what the editor defined, even if it has a meaning already" {
   expect facts_in("the wedding is a few weeks after the fire") == wedding_from_fire(14, 35)
   expect facts_in("the wedding is a month before the fire") == wedding_from_fire(-31, -28)
