@@ -13,3 +13,17 @@
 4. A clash sends me to no page that has nothing to do with it.
 5. A vague phrase means the range that I defined, and nothing if I defined none.
 6. No clue is skipped or guessed at. A line that can't be read is reported, and nothing is checked until it's mended.
+
+## Other rules that an editor would notice
+- Months and years are counted from the event that's named after "after" or "before". If the month that's reached is too short, its last day is used, so a month after 31 January 1913 is 28 February.
+- Someone born on 29 February has their birthday on 28 February in other years.
+- An age means that the person has been born, so "at most 5" is 0 to 5. Likewise "at most 10 days after" is 0 to 10 days.
+- A date that never was, such as "on 31 June", is a clash and not a mistake in the notes. With a year, it's refused as the end of a range, or after "before" or "after".
+- A range with no years comes round every year, and runs over New Year if its end comes before its start.
+- "Before 1914" and "after June 1912" leave out the whole of that year or month.
+- Every part of a sentence is about its subject, and counts as a clue of its own.
+- A year has three or four digits, so the year 79 is written 0079.
+- Names and phrases match whatever their case, with or without a leading "the". They can't have a comma, and each is listed or defined once.
+- A defined phrase takes the place of a built-in meaning, such as "a month", where it's the whole length of time, age or date. It can't be used inside a longer one, or in another definition.
+- A clash always gives the book's years, even if it would be a clash in any years. It has no clue to spare, but there may be a shorter one.
+- A birth that no clue limits is shown as running to the ends of the calendar, in the years 1 and 9999.
