@@ -52,6 +52,11 @@ pub spec fn year_of(day: Int) -> Int { month_of(day).floor_div(12) + 1 }
 pub spec fn month_of_year(day: Int) -> Int { month_of(day).floor_mod(12) + 1 }
 pub spec fn day_of_month(day: Int) -> Int { day - start_of(month_of(day)) + 1 }
 
+// Whether the calendar has this date.
+pub spec fn is_real(year: Int, month: Int, day: Int) -> Bool {
+  1 <= year <= 9999 and 1 <= month <= 12 and 1 <= day <= length_of((year - 1) * 12 + month - 1)
+}
+
 pub proof fn months_adjoin(month: Int) {
   claim start_of(month + 1) == start_of(month) + length_of(month)
 }
@@ -100,6 +105,15 @@ proof fn formula_is_right(month: Int) {
   if month < 0 { formula_is_right(month + 1) }
 }
 
+// `last_day` is the last day of the year 9999.
+pub proof fn is_in_the_calendar(day: Int) {
+  claim (0 <= day <= last_day) == (1 <= year_of(day) <= 9999)
+
+  is_before_month(day, 0)
+  is_before_month(day, 9999 * 12)
+  formula_is_right(9999 * 12)
+}
+
 pub fn month_start(month: Int) -> Int {
   claim result == start_of(month)
 
@@ -145,11 +159,25 @@ pub fn day_of(date: Date) -> Day? {
     year_of(day) == date.year and month_of_year(day) == date.month and day_of_month(day) == date.day
   }
 
+  // Every real date is found, or a true clue would be taken for a date that never was.
+  claim every day: Day {
+    if year_of(day) == date.year
+        and month_of_year(day) == date.month
+        and day_of_month(day) == date.day {
+      result == day
+    }
+  } by {
+    is_in_the_calendar(day)
+  }
+
+  claim (result is not none) == is_real(date.year, date.month, date.day)
+
   if not (1 <= date.year <= 9999 and 1 <= date.month <= 12) { return none }
   month = (date.year - 1) * 12 + date.month - 1
   if not 1 <= date.day <= month_length(month) { return none }
   day = month_start(month) + date.day - 1
   proof is_in_one_month(day, month)
+  proof is_in_the_calendar(day)
   Day.of(day)
 }
 

@@ -2,7 +2,7 @@
 
 import ./book { Book, Clue }
 import ./calendar { Day }
-import ./day_set { Range, covers }
+import ./day_set { Range, are_in_order, covers }
 import ./narrowing
 import ./solver { Network }
 
@@ -37,6 +37,11 @@ pub fn check(book: Book) -> Verdict {
         }
       }
     }
+  }
+
+  // Each event has its own ranges, which are in order and have no day twice.
+  claim if result is :dates(dates) {
+    dates.size == book.events.size and every ranges in dates { are_in_order(ranges) }
   }
 
   // A clash is made of the editor's own clues, is a contradiction with no others, and needs each.

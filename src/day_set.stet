@@ -11,6 +11,14 @@ pub spec fn covers(ranges: [Range], day: Day) -> Bool {
   any range in ranges { range.first <= day <= range.last }
 }
 
+// Whether each range has a day in it, and ends before the later ones begin.
+pub spec fn are_in_order(ranges: [Range]) -> Bool {
+  every at, range in ranges {
+    range.first <= range.last
+      and every later in at + 1..ranges.size { range.last < ranges[later].first }
+  }
+}
+
 // Makes an empty set, for days that are on or after `start`.
 pub fn DaySet.new(start: Day) -> DaySet { DaySet { start } }
 
@@ -42,9 +50,12 @@ pub fn DaySet.first_missing(self, from: Day) -> Day? {
 // Returns the longest runs of days in the set, in order.
 pub fn DaySet.ranges(self) -> List<Range> {
   claim every day: Day { covers(result, day) == @has(day) }
+  claim are_in_order(result)
 
   var ranges = List<Range>()
   for offset, is_marked in @marks {
+    invariant are_in_order(ranges) and every range in ranges { range.last < @start + offset }
+
     if is_marked { extend(edit ranges, @start + offset) }
   }
 
@@ -52,6 +63,8 @@ pub fn DaySet.ranges(self) -> List<Range> {
 }
 
 fn extend(edit ranges: List<Range>, day: Day) {
+  proved require are_in_order(ranges) and every range in ranges { range.last < day }
+  claim are_in_order(ranges) and every range in ranges { range.last <= day }
   claim every other: Day {
     covers(ranges, other) == (other == day or covers(old ranges, other))
   }

@@ -5,7 +5,7 @@
 // trying that day when their turn comes.
 
 import ./calendar { Day }
-import ./day_set { DaySet, Range, covers }
+import ./day_set { DaySet, Range, are_in_order, covers }
 import ./facts { is_no_earlier }
 import ./solver { Network }
 import ./worklist { Worklist }
@@ -21,6 +21,10 @@ pub fn possible_days(network: Network) -> List<List<Range>>? {
     dates.size == network.event_count() and every event, ranges in dates {
       every day: Day { covers(ranges, day) == is_possible(network, event, day) }
     }
+  }
+
+  claim if result is some(dates) {
+    every ranges in dates { are_in_order(ranges) }
   }
 
   earliest = try network.earliest_timeline()
