@@ -5,15 +5,14 @@ import time
 import ./book { Book, Clue, Years }
 import ./calendar { Day }
 import ./checker { Verdict }
-import ./day_set { Range }
-
-// How many runs of days a short report lists for an event, before it sums up the rest.
-const short_list = 8
-
-// The days from `first` to `last`, or one in each week.
-data Run { first: Day, last: Day, is_weekly: Bool = false }
+import ./day_set { Range, are_in_order }
+import ./listing { Listing, Run }
 
 pub fn write(book: Book, verdict: Verdict, lists_all: Bool) -> Text {
+  proved require if verdict is :dates(dates) {
+    every ranges in dates { are_in_order(ranges) }
+  }
+
   lines = match verdict {
     :dates(dates) => date_lines(book, dates, lists_all)
     :clash(clues) => clash_lines(book.years, clues)
@@ -45,52 +44,35 @@ fn clash_lines(years: Years, clues: [Clue]) -> List<Text> {
 }
 
 fn date_lines(book: Book, dates: [List<Range>], lists_all: Bool) -> List<Text> {
+  proved require every ranges in dates { are_in_order(ranges) }
+
   var lines: List<Text> = ["No clash in {book.clues.size.with_noun("clue")}."]
   for number, event in book.events {
-    runs = runs_of(dates[number])
     lines.push("")
-    lines.push("{event.name}: {runs.sum(run => run.size()).with_noun("possible day")}")
-
-    listed = if lists_all or runs.size <= short_list + 1 { runs.size } else { short_list }
-    for run in runs[..listed] { lines.push("  {run.text()}") }
-    if listed < runs.size {
-      rest = Run { first: runs[listed].first, last: runs[runs.size - 1].last }
-      count = runs[listed..].sum(run => run.size())
-      lines.push("  and {count.with_commas()} of the days from {rest.text()} (--all lists them)")
-    }
+    lines.append(paragraph(event.name, Listing.of(dates[number], lists_all)))
   }
 
   lines
 }
 
-// Joins single days that are a week apart, since a weekday would otherwise take a line each.
-fn runs_of(ranges: [Range]) -> List<Run> {
-  var runs = List<Run>()
-  for range in ranges {
-    if range.first == range.last
-        and edit runs.last() is some(run)
-        and (run.is_weekly or run.first == run.last)
-        and range.first == run.last + 7 {
-      run.last = range.last
-      run.is_weekly = true
-    } else {
-      runs.push(Run { first: range.first, last: range.last })
-    }
+fn paragraph(name: Str, listing: Listing) -> List<Text> {
+  var lines: List<Text> = ["{name}: {listing.count.with_noun("possible day")}"]
+  for run in listing.runs { lines.push("  {run_text(run)}") }
+  if listing.rest is some(rest) {
+    span = run_text(Run { first: rest.first, last: rest.last })
+    lines.push("  and {rest.count.with_commas()} of the days from {span} (--all lists them)")
   }
 
-  runs
+  lines
 }
 
-fn Run.size(self) -> Int {
-  (@last - @first) / (if @is_weekly { 7 } else { 1 }) + 1
-}
-
-fn Run.text(self) -> Text {
-  if @is_weekly {
-    return "{weekday_name(@first)}s from {date_text(@first)} to {date_text(@last)}"
+fn run_text(run: Run) -> Text {
+  Run { first, last, is_weekly } = run
+  if is_weekly {
+    return "{weekday_name(first)}s from {date_text(first)} to {date_text(last)}"
   }
 
-  if @first == @last { day_text(@first) } else { "{day_text(@first)} to {day_text(@last)}" }
+  if first == last { day_text(first) } else { "{day_text(first)} to {day_text(last)}" }
 }
 
 fn day_text(day: Day) -> Text { "{weekday_name(day).first_bytes(3)} {date_text(day)}" }

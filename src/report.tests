@@ -14,15 +14,6 @@ test "a day, a range and a weekly run" {
     == ["the fire: 5 possible days", "  Saturdays from 1 Jun 1912 to 29 Jun 1912"]
 }
 
-test "a range never joins a weekly run" {
-  ranges = [(0, 1), (8, 8), (15, 15), (22, 23)].map(((first, last)) => Range { first, last })
-  expect runs_of(ranges) == [
-    Run { first: 0, last: 1 },
-    Run { first: 8, last: 15, is_weekly: true },
-    Run { first: 22, last: 23 },
-  ]
-}
-
 test "a short report accounts for the days that it doesn't list" {
   expect report_on("p. 1: the fire is on the 13th")[10..] == [
     "  Tue 13 Aug 1912",
