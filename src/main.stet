@@ -24,6 +24,19 @@ data Options {
 Options is cli.Cli { notes as "NOTES" }
 
 fn main() -> u8 {
+  // Nothing is checked unless all of the notes were read.
+  claim before checker.check(book) {
+    any notes.read_book(_) returned read { read == book }
+  }
+
+  // Apart from --help, an exit code of 0 or 1 is that book's verdict, and its report was printed.
+  claim result == 2 or cli.read<Options> failed _ or any checker.check(book) returned verdict {
+    result == (if verdict is :clash(_) { 1 } else { 0 })
+      and any report.write(reported, shown, _) returned text {
+        reported == book and shown == verdict and io.printed() == text.bytes
+      }
+  }
+
   options = cli.read<Options>("timeline") catch e { return cli.report(e) }
   bytes = io.reader_or_stdin(options.notes.path()).read_all() catch e {
     return io.report(2, "timeline: {e}")

@@ -23,6 +23,13 @@ pub fn write(book: Book, verdict: Verdict, lists_all: Bool) -> Text {
 
 // The years are one of the things that the clash rests on, so they're listed with it.
 fn clash_lines(years: Years, clues: [Clue]) -> List<Text> {
+  // After the heading, each clue has a line with its own page, and there are no others.
+  claim result.size == 1 + clues.size
+  claim every clue in clues { result[1..].has(clue_line(clue)) }
+  claim every line in result[1..] {
+    any clue in clues { line == clue_line(clue) }
+  }
+
   setting = if years.first == years.last {
     year_text(years.first)
   } else {
@@ -36,26 +43,44 @@ fn clash_lines(years: Years, clues: [Clue]) -> List<Text> {
   }
 
   var lines: List<Text> = ["With every scene in {setting}, {finding}:"]
-  for clue in clues.sorted_by(clue => clue.page) {
-    lines.push("  p. {clue.page}: {clue.wording} [line {clue.line}]")
-  }
+  for clue in clues.sorted_by(clue => clue.page) { lines.push(clue_line(clue)) }
 
   lines
 }
+
+fn clue_line(clue: Clue) -> Text { "  p. {clue.page}: {clue.wording} [line {clue.line}]" }
 
 fn date_lines(book: Book, dates: [List<Range>], lists_all: Bool) -> List<Text> {
   proved require every ranges in dates { are_in_order(ranges) }
 
   var lines: List<Text> = ["No clash in {book.clues.size.with_noun("clue")}."]
-  for number, event in book.events {
+  for own_lines in paragraphs(book, dates, lists_all) {
     lines.push("")
-    lines.append(paragraph(event.name, Listing.of(dates[number], lists_all)))
+    lines.extend(own_lines)
   }
 
   lines
 }
 
+fn paragraphs(book: Book, dates: [List<Range>], lists_all: Bool) -> List<List<Text>> {
+  proved require every ranges in dates { are_in_order(ranges) }
+
+  // Each event has a paragraph under its own name, made from its own days.
+  claim result.size == book.events.size
+  claim every number, event in book.events {
+    result[number] == paragraph(event.name, Listing.of(dates[number], lists_all))
+  }
+
+  List.filled_by(book.events.size, number => {
+    paragraph(book.events[number].name, Listing.of(dates[number], lists_all))
+  })
+}
+
 fn paragraph(name: Str, listing: Listing) -> List<Text> {
+  // After the heading, each run has a line, and so does a summary.
+  claim result.size == 1 + listing.runs.size + if listing.rest is none { 0 } else { 1 }
+  claim every at, run in listing.runs { result[1 + at] == "  " + run_text(run) }
+
   var lines: List<Text> = ["{name}: {listing.count.with_noun("possible day")}"]
   for run in listing.runs { lines.push("  {run_text(run)}") }
   if listing.rest is some(rest) {

@@ -1,3 +1,7 @@
+import time { Date }
+import ./book { Event }
+import ./day_set
+import ./reader
 import ./notes
 
 fn report_on(clues: Str, lists_all: Bool = false) -> List<Text> {
@@ -40,4 +44,56 @@ test "a date that never was is a clash by itself" {
 
 test "a name can't send commands to the terminal" {
   expect not report_on("scene: \u{1b}[2J").join("").contains("\u{1b}")
+}
+
+// How far it is from one possible day to the next. Most are near a week, where runs are joined.
+table Step   | days: Int {
+  next_day   | 1
+  six_days   | 6
+  week       | 7
+  week_too   | 7
+  eight_days | 8
+  fortnight  | 14
+  months     | 100
+}
+
+fn date_numbered(day: Int) -> Date {
+  Date.of(1, 1, 1)?.plus_days(day) else panic("it's in the calendar")
+}
+
+fn reads_back(days: [Day], lists_all: Bool) {
+  var set = day_set.DaySet.new(days[0])
+  for day in days { set.add(day) }
+  book = Book {
+    years: Years { first: 1, last: 9999 },
+    events: [Event { name: "the fire", kind: :scene }],
+    clues: [],
+  }
+
+  [read] = reader.read_paragraphs(write(book, :dates([set.ranges()]), lists_all))
+    else panic("not one paragraph")
+  dates = days.map(day => date_numbered(day))
+  expect read.name == "the fire" and read.count == dates.size
+  rest = read.rest else {
+    expect read.days == dates
+    return
+  }
+
+  unlisted = dates[read.days.size..]
+  expect not lists_all and read.days == dates[..read.days.size]
+  expect rest
+    == reader.Rest { count: unlisted.size, first: unlisted[0], last: dates[dates.size - 1] }
+}
+
+test "any days are read back from their report" (start: Day, steps: List<Step>) {
+  var days: List<Day> = [start]
+  for step in steps + steps {
+    days.push(Day.of(days[days.size - 1] + step.days) else break)
+  }
+
+  reads_back(days, each(true, false))
+}
+
+test "lists around the length that's summed up, and far longer, are read back" {
+  reads_back(List.filled_by(each(8, 9, 10, 2000), n => 700_000 + 3 * n), each(true, false))
 }
