@@ -1,0 +1,234 @@
+// Tries the whole way from notes to report against brute force, on made-up books. Their years,
+// dates, numbers, definitions, pages and order of lines all vary. One scene can be anywhere in the
+// book's years, while the other and the birth are each kept to a few days.
+
+import random { Rng }
+import time { Date }
+import ./author { Meaning, Part, one_of, plus }
+import ./checker
+import ./notes { BadNotes, Mistake }
+import ./reader
+import ./report
+
+const names: [Str; 3] = ["the fire", "the night before Ada is found", "Ada's birth"]
+const birth = 2
+
+// `wording` is how a report should quote it.
+data Clue { subject: Size, wording: Text, meaning: Meaning }
+
+// A line of the notes, with its clues and the lines that define their phrases.
+data Line { text: Text, page: Int = 0, clues: List<Clue> = [], definitions: List<Text> = [] }
+
+// `days` has the days that brute force tries for each event.
+data Story { years: Text, truth: List<Date>, days: List<List<Date>>, lines: List<Line> = [] }
+
+// Leans toward the ends of months, and February most of all.
+fn date_in(edit rng: Rng, year: Int) -> Date {
+  first = Date.of(year, [2, 3, 1, 1 + rng.below(12), 1 + rng.below(12)][rng.below(5)], 1)
+  date = plus(
+    first else panic("no such year"),
+    if rng.below(2) == 0 { rng.below(31) } else { rng.below(4) - 2 },
+    :day,
+  )
+  if date.year == year { date } else { plus(date, 1, :year) }
+}
+
+fn made_up(seed: Int) -> Story {
+  var rng = random.new(seed)
+  first = [1899, 1911, 1999, 300 + rng.below(9500)][rng.below(4)] + rng.below(2)
+  last = first + rng.below(3)
+  fire = date_in(edit rng, first + rng.below(last - first + 1))
+  near = plus(fire, rng.below(5) - 2, author.Measure.all[rng.below(5)])
+  night = if first <= near.year <= last and rng.below(3) > 0 {
+    near
+  } else {
+    date_in(edit rng, last)
+  }
+
+  born = if rng.below(2) == 0 {
+    plus(night, -rng.below(99), :year)
+  } else {
+    date_in(edit rng, first - 1 - rng.below(30))
+  }
+
+  in_years = (Date.of(first, 1, 1) else panic("no such year")).through(
+    Date.of(last, 12, 31) else panic("no such year")
+  )
+  years = if first == last {
+    first.zero_pad(4)
+  } else {
+    "{first.zero_pad(4)} to {last.zero_pad(4)}"
+  }
+
+  var story = Story { years, truth: [fire, night, born], days: [in_years, in_years, []] }
+  story.keep_near_the_truth(edit rng, rng.below(2))
+  story.keep_near_the_truth(edit rng, birth)
+  for _ in 0..1 + rng.below(3) { story.add_sentence(edit rng) }
+
+  for text in story.lines.flat_map(line => line.definitions)
+      + ["years: {years}", "# p. 1: the fire is on 31 June", "", "define never used: 3 days"] {
+    story.lines.push(Line { text })
+  }
+
+  story.lines.push(Line { text: "scenes: {names[0]}, {names[1]}" })
+  story.lines.push(Line { text: "person: Ada" })
+  rng.shuffle(edit story.lines)
+  story
+}
+
+fn Story.keep_near_the_truth(edit self, edit rng: Rng, subject: Size) {
+  first = plus(@truth[subject], -rng.below(3), :day)
+  last = plus(@truth[subject], rng.below(3), :day)
+  @days[subject] = first.through(last).filter(day => subject == birth or @days[subject].has(day))
+
+  wording = "{names[subject]} is from {first} to {last}"
+  meaning = Meaning.period((first.year, first.month, first.day), (last.year, last.month, last.day))
+  @lines.push(Line { text: "p. 0: {wording}", clues: [Clue { subject, wording, meaning }] })
+}
+
+// Returns a part's words, and what a report adds to them. Sometimes it defines a phrase for them.
+fn Line.words_for(edit self, edit rng: Rng, part: Part) -> (Text, Text) {
+  if part.definition is some(range) and rng.below(3) == 0 {
+    phrase = "some time or other {@page} {@definitions.size}"
+    @definitions.push("define {phrase}: {range}")
+    return (part.opening + phrase + part.closing, " ({phrase}: {range})")
+  }
+
+  (part.opening + part.range + part.closing, "")
+}
+
+fn Story.add_sentence(edit self, edit rng: Rng) {
+  subject = rng.below(3)
+  date = @truth[subject]
+  verb = one_of(edit rng, ["is", "was"])
+  var line = Line { text: "", page: 10 * rng.below(90) + @lines.size }
+  if subject != birth and rng.below(6) == 0 {
+    part = author.age_part(edit rng, date, birth, @truth[birth])
+    (age, aside) = line.words_for(edit rng, part)
+    line.text = "Ada {verb} {age} {one_of(edit rng, ["at", "during"])} {names[subject]}"
+    line.clues.push(Clue { subject, wording: line.text + aside, meaning: part.meaning })
+  } else {
+    opening = if subject == birth { "Ada {verb} born" } else { "{names[subject]} {verb}" }
+    line.text = opening
+    for at in 0..1 + rng.below(3) {
+      if at > 0 { line.text += one_of(edit rng, [",", ", and"]) }
+      for part in @parts_about(edit rng, subject) {
+        (words, aside) = line.words_for(edit rng, part)
+        line.text += " {words}"
+        line.clues.push(Clue {
+          subject,
+          wording: "{opening} {words}{aside}",
+          meaning: part.meaning,
+        })
+      }
+    }
+  }
+
+  line.text = "p. {line.page}: {line.text}"
+  @lines.push(line)
+}
+
+// Returns what goes between two commas.
+fn Story.parts_about(self, edit rng: Rng, subject: Size) -> List<Part> {
+  date = @truth[subject]
+  anchor = (subject + 1 + rng.below(2)) % 3
+  match rng.below(if subject == birth { 7 } else { 8 }) {
+    0 => [author.weekday_part(edit rng, date)]
+    1 => [author.weekday_part(edit rng, date), author.date_part(edit rng, date)]
+    2 | 3 => [author.date_part(edit rng, date)]
+    4..=6 => [author.elapsed_part(edit rng, date, anchor, names[anchor], @truth[anchor])]
+    else => [
+      Part { ..author.age_part(edit rng, date, birth, @truth[birth]), opening: "when Ada is " },
+    ]
+  }
+}
+
+// Returns the days that each event is on, in the timelines that fit.
+fn Story.possible_days(self, clues: [Clue]) -> List<List<Date>> {
+  var found = List.filled(3, Set<Date>())
+  for fire in @days[0] {
+    for night in @days[1] {
+      for born in @days[birth] {
+        timeline = [fire, night, born]
+        if clues.all(clue => clue.meaning.is_true(timeline[clue.subject], timeline)) {
+          for event, date in timeline { found[event].add(date) }
+        }
+      }
+    }
+  }
+
+  found.map(days => days.keys().sorted())
+}
+
+// Finds the clue that a report's line quotes, which has to have the right page and line.
+fn Story.quoted(self, quote: Str) -> Clue {
+  for at, line in @lines {
+    for clue in line.clues {
+      if quote == "  p. {line.page}: {clue.wording} [line {at + 1}]" { return clue }
+    }
+  }
+
+  panic("the notes don't say {quote}")
+}
+
+fn notes_of(lines: [Line]) -> Text { lines.map(line => line.text).join("\n") }
+
+// Returns whether the clues fit.
+fn agrees_with_brute_force(story: Story) -> Bool {
+  book = notes.read_book(notes_of(story.lines))
+  printed = report.write(book, checker.check(book), true)
+
+  var written = List<(Int, Int, Text)>()
+  for at, line in story.lines {
+    for clue in line.clues { written.push((line.page, at + 1, clue.wording)) }
+  }
+
+  expect book.clues.map(clue => (clue.page, clue.line, clue.wording)) == written
+
+  possible = story.possible_days(story.lines.flat_map(line => line.clues))
+  if possible[0].is_empty() {
+    expect printed.starts_with("With every scene in {story.years}, ")
+    expect story.possible_days(printed.lines()[1..].map(line => story.quoted(line)))[0].is_empty()
+    return false
+  }
+
+  paragraphs = reader.read_paragraphs(printed)
+  expect paragraphs.size == 3
+  for event, days in possible {
+    expect paragraphs.has(reader.Paragraph {
+      name: names[event],
+      count: days.size,
+      days,
+      rest: none,
+    })
+  }
+
+  true
+}
+
+test "any book agrees with brute force" (seed: u32) { _ = agrees_with_brute_force(made_up(seed)) }
+
+test "a thousand books agree with brute force, and both verdicts are common" {
+  set_time_limit(120s)
+  fitting = List.filled_by(1000, seed => seed).count(seed => agrees_with_brute_force(made_up(seed)))
+  expect 300 < fitting < 700
+}
+
+test "a clue is refused once its phrase's definition is taken away" {
+  for seed in 0..200 {
+    story = made_up(seed)
+    for at, line in story.lines {
+      for definition in line.definitions {
+        without = notes_of(story.lines.map(each => if each.text == definition {
+          Line { text: "" }
+        } else {
+          each
+        }))
+
+        expect notes.read_book(without) fails BadNotes {
+          mistakes: [Mistake { line: some(number), .. }],
+        } and number == at + 1
+      }
+    }
+  }
+}
