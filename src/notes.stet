@@ -18,8 +18,14 @@ pub fn read_book(notes: Str) -> Book {
   var lines = List<Line>(), mistakes = List<Mistake>()
   for index, text in notes.trim_prefix("\u{feff}").lines() {
     tidy = with_single_spaces(text)
-    if tidy.is_empty() or tidy.starts_with("#") { continue }
-    noting(edit mistakes, index + 1, () => lines.push(read_line(index + 1, tidy)))
+    if has_inner_break(text) {
+      mistakes.push(Mistake {
+        line: index + 1,
+        reason: "this line has a word processor's line break inside it. Make that an ordinary one",
+      })
+    } else if not tidy.is_empty() and not tidy.starts_with("#") {
+      noting(edit mistakes, index + 1, () => lines.push(read_line(index + 1, tidy)))
+    }
   }
 
   // A clue may use a name or a phrase from a later line, so those are read first.
@@ -70,6 +76,22 @@ fn with_single_spaces(text: Str) -> Text {
   }
 
   spaced.words().list().join(" ")
+}
+
+// Whether some of a line's words would be shown on a line of their own. If they were a clue, it
+// would be lost in the comment or the name before it.
+fn has_inner_break(line: Str) -> Bool {
+  var has_words = false, is_broken = false
+  for char in line.chars {
+    if char is '\r' | '\u{b}' | '\u{c}' | '\u{85}' | '\u{2028}' | '\u{2029}' {
+      is_broken = has_words
+    } else if not char.is_space() {
+      if is_broken { return true }
+      has_words = true
+    }
+  }
+
+  false
 }
 
 fn read_line(number: Int, line: Str) -> Line {

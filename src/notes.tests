@@ -45,6 +45,19 @@ test "text from a word processor is read" {
   expect book.clues.map(clue => (clue.page, clue.wording)) == [(7, "The fire was in May")]
 }
 
+const line_breaks: [Str; 6] = ["\r", "\u{b}", "\u{c}", "\u{85}", "\u{2028}", "\u{2029}"]
+
+test "a clue after an odd line break isn't lost in the comment or the name before it" {
+  line = "{each("# Chapter 1", "scene: the ball")}{each(line_breaks)} p. 1: the fire is in May"
+  expect lines_with_mistakes("years: 1912\nscene: the fire\n{line}") == [3]
+}
+
+test "an odd line break does no harm at either end of a line" {
+  odd = each(line_breaks)
+  book = read_book("years: 1912\nscene: the fire\n {odd}p. 1: the fire is in May{odd} \n{odd}")
+  expect book.clues.map(clue => clue.wording) == ["the fire is in May"]
+}
+
 test "every line with a mistake is reported, in order" {
   notes = """
     p. 1: the fier is in May
