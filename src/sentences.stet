@@ -69,7 +69,23 @@ fn split_parts(text: Str) -> List<Text> {
     }
   }
 
+  for at in 1..parts.size { refuse_split_date(parts[at - 1], parts[at]) }
+
   parts
+}
+
+// "June 14, 1912 to 1913" could be one range, or 14 June in either year.
+fn refuse_split_date(previous: Str, part: Str) {
+  if times.parse_year(part.cut(' ').0.trim_suffix(".")) is none { return }
+  words = previous.words().list()
+  for at in 0..words.size {
+    start = words[at..].join(" ")
+    if times.parse_pattern(plain("{start} {part}")) is some(:period(_, _)) {
+      refuse(
+        "\"{start}, {part}\" can be read in two ways. Leave out the comma, or put \"from\" after it"
+      )
+    }
+  }
 }
 
 // Splits "on a Saturday in June" or "on Friday the 13th" in two. Other parts need a comma between

@@ -74,6 +74,22 @@ test "a year after a comma belongs to the date before it" {
   expect refusal("the fire is from December 20 to January 5, 1912") != ""
 }
 
+test "a range isn't cut in two at the comma in its first date" {
+  opening = each("June 14", "on Friday June 14", "the 14th of June", "in June")
+  expect refusal("the fire is {opening}, 1912 to June 20, 1912").contains("can be read in two ways")
+}
+
+test "a part can still begin with a number that isn't the year of a date before it" {
+  parts = each(
+    "on a Saturday, 1910 to 1912",
+    "when Ada is 19, 1910 to 1912",
+    "on June 14, from 1910 to 1912",
+    "on June 14, 100 to 200 days after the wedding",
+  )
+
+  expect facts_in("the fire is {parts}").size == 2
+}
+
 test "a name may have keywords in it" {
   expect facts_in("the night before Ada is found is 2 days after the fire")
     == [:follows(night, fire, :elapsed(:days, 2, 2))]

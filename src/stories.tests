@@ -97,6 +97,14 @@ fn Line.words_for(edit self, edit rng: Rng, part: Part) -> (Text, Text) {
   (part.opening + part.range + part.closing, "")
 }
 
+// "In June, 1910 to 1912" is refused, since it can be read in two ways.
+fn Line.would_run_into(self, part: Part, words: Str) -> Bool {
+  @clues.last()?.meaning is some(:season(_, _))
+    and part.meaning is :period(_, _)
+    and words.cut(' ').0.to_int() is not none
+    and words.find(' ') == 4
+}
+
 fn Story.add_sentence(edit self, edit rng: Rng) {
   subject = rng.below(3)
   date = @truth[subject]
@@ -113,7 +121,8 @@ fn Story.add_sentence(edit self, edit rng: Rng) {
     for at in 0..1 + rng.below(3) {
       if at > 0 { line.text += one_of(edit rng, [",", ", and"]) }
       for part in @parts_about(edit rng, subject) {
-        (words, aside) = line.words_for(edit rng, part)
+        (bare, aside) = line.words_for(edit rng, part)
+        words = if line.would_run_into(part, bare) { "from {bare}" } else { bare }
         line.text += " {words}"
         line.clues.push(Clue {
           subject,
