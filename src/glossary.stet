@@ -23,6 +23,7 @@ pub type Glossary {
   pub readonly events: List<Event> = [],
   names: Map<Text, Name> = Map(),
   phrases: Map<Text, Phrase> = Map(),
+  ranges: Set<Text> = Set(),  // each definition's range, and its core
 }
 
 pub fn Glossary.new() -> Glossary { Glossary {} }
@@ -34,6 +35,16 @@ pub fn plain(text: Str) -> Text {
 }
 
 fn key(name: Str) -> Text { plain(name).trim_prefix("the ") }
+
+// Returns what's left of "at least a month", "twenty years old" or "in June" without the words
+// around it. If that's a defined phrase, the editor can't have meant its built-in meaning.
+pub fn core_of(text: Str) -> Text {
+  words = plain(text)
+  rest = words.strip_prefix("at least ")
+    else words.strip_prefix("at most ")
+    else times.without_preposition(words)
+  key(rest.trim_suffix(" years old"))
+}
 
 pub fn Glossary.add_scene(edit self, name: Str) {
   @add_name(name, :event(@events.size))
@@ -62,11 +73,17 @@ pub fn Glossary.define(edit self, phrase: Str, range: Str) {
     fail Unreadable { reason: "\"{phrase}\" is already defined" }
   }
 
+  if @phrases.has(key(range)) or @phrases.has(core_of(range)) or @ranges.has(key(phrase)) {
+    fail Unreadable { reason: "a phrase can't be both defined and used as another phrase's range" }
+  }
+
   meaning = parse_meaning(plain(range)) else fail Unreadable {
     reason: "\"{range}\" isn't a range like \"2 to 5 weeks\", \"20 to 29 years old\" or \"June to August\"",
   }
 
   @phrases[key(phrase)] = Phrase { meaning, definition: "{phrase}: {range}" }
+  @ranges.add(key(range))
+  @ranges.add(core_of(range))
 }
 
 fn parse_meaning(text: Str) -> Meaning? {

@@ -34,3 +34,11 @@ test "a phrase is defined once, by an exact range" {
   expect glossary.define("a while", each("a few weeks", "5 to 2 weeks", "")) fails Unreadable { .. }
   expect glossary.define(each("", "soon, perhaps"), "3 weeks") fails Unreadable { .. }
 }
+
+test "a phrase isn't another's range, whichever is defined first" {
+  definitions = [("a month", "25 to 35 days"), ("a while", each("a month", "at least a month"))]
+  first = each(0, 1)
+  var glossary = Glossary.new()
+  glossary.define(definitions[first].0, definitions[first].1)
+  expect glossary.define(definitions[1 - first].0, definitions[1 - first].1) fails Unreadable { .. }
+}

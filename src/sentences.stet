@@ -3,7 +3,7 @@
 
 import ./amounts { Span }
 import ./facts { Fact }
-import ./glossary { Glossary, Unreadable, plain }
+import ./glossary { Glossary, Unreadable, core_of, plain }
 import ./patterns { Pattern }
 import ./times { Side }
 
@@ -145,15 +145,13 @@ fn read_order(glossary: Glossary, event: Size, part: Str) -> Reading<Fact> {
   refuse("\"{name}\" isn't a listed scene or birth{or_date}")
 }
 
-// In the next three, the editor's definition comes before any meaning that's built in.
+// In the next three, words that the editor has defined never have their built-in meaning.
 
 fn read_pattern(glossary: Glossary, text: Str) -> Reading<Pattern>? {
   phrase = glossary.phrase(text) else glossary.phrase(times.without_preposition(plain(text)))
-  if phrase is some(found) and found.meaning is :time(pattern) {
-    return Reading { value: pattern, definition: found.definition }
-  }
-
-  Reading { value: try times.parse_pattern(plain(text)) }
+  found = phrase else return Reading { value: try times.parse_pattern(plain(text)) }
+  :time(pattern) = found.meaning else return none
+  Reading { value: pattern, definition: found.definition }
 }
 
 fn read_span(glossary: Glossary, text: Str) -> Reading<Span> {
@@ -161,6 +159,7 @@ fn read_span(glossary: Glossary, text: Str) -> Reading<Span> {
     return Reading { value: span, definition: found.definition }
   }
 
+  refuse_if_defined(glossary, text, "a length of time")
   Reading { value: amounts.parse_span(plain(text)) else refuse_undefined(text, "a length of time") }
 }
 
@@ -169,6 +168,7 @@ fn read_age(glossary: Glossary, event: Size, birth: Size, text: Str) -> Reading<
     return Reading { value: :follows(event, birth, age), definition: found.definition }
   }
 
+  refuse_if_defined(glossary, text, "an age")
   age = amounts.parse_age(plain(text)) else refuse_undefined(text, "an age")
   Reading { value: :follows(event, birth, age) }
 }
@@ -200,6 +200,11 @@ fn cuts(text: Str, keywords: [Str]) -> List<(Text, Text, Text)> {
 }
 
 fn refuse(reason: Str) -> never { fail Unreadable { reason } }
+
+fn refuse_if_defined(glossary: Glossary, text: Str, kind: Str) {
+  found = glossary.phrase(text) else glossary.phrase(core_of(text)) else return
+  refuse("can't read \"{text}\" as {kind}, since you defined \"{found.definition}\"")
+}
 
 fn refuse_undefined(text: Str, kind: Str) -> never {
   refuse(

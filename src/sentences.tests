@@ -122,6 +122,31 @@ test "a phrase that isn't defined, or not as that kind of thing, means nothing" 
   expect refusal("Ada is about 20 at the fire").starts_with("can't read \"about 20\" as an age")
 }
 
+test "words that are defined as another kind of thing lose their built-in meaning" {
+  var glossary = sample()
+  glossary.define("nineteen", "18 to 20 years")
+  glossary.define("a week", "1 June to 7 June")
+  glossary.define("May", "3 weeks")
+  sentence = each(
+    "Ada is nineteen at the fire",
+    "the fire is a week after the wedding",
+    "the fire is in May",
+  )
+  expect read_sentence(glossary, sentence) fails Unreadable { .. }
+}
+
+test "a phrase doesn't get its built-in meaning back inside a longer amount" {
+  expect refusal("the wedding is at least a month after the fire")
+    == "can't read \"at least a month\" as a length of time, since you defined \"a month: 28 to 31 days\""
+
+  var glossary = sample()
+  glossary.define("twenty", "19 to 21 years old")
+  age = each("at most twenty", "twenty years old", "at least twenty years old")
+  expect read_sentence(glossary, "Ada is {age} at the fire") fails Unreadable { .. }
+  expect read_sentence(glossary, "the fire is twenty days after the wedding").map(each => each.fact)
+    == [:follows(fire, wedding, :elapsed(:days, 20, 20))]
+}
+
 test "a name that isn't listed is refused" {
   expect refusal("the fier is in May") == "\"the fier\" isn't a listed scene or person"
   expect refusal("the fire is a week after Ada") == "\"Ada\" isn't a listed scene or birth"
