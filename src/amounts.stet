@@ -1,7 +1,7 @@
 // Reads lengths of time and ages. The text is in lower case, with one space between its words.
 
-import ./calendar
-import ./gaps { Gap, Unit }
+import ./calendar { Day }
+import ./gaps { Gap, Unit, moved }
 
 // No larger count of days, let alone of years, could fit in the calendar.
 type Count = Int where 0 <= it <= calendar.last_day
@@ -9,8 +9,86 @@ type Count = Int where 0 <= it <= calendar.last_day
 // A length of time. It has no upper limit if `most` is none.
 pub data Span { unit: Unit, least: Int, most: Int? }
 
-pub fn Span.after(self) -> Gap { :elapsed(@unit, @least, @most) }
-pub fn Span.before(self) -> Gap { :elapsed(@unit, @most.map(most => -most), -@least) }
+// ---- What the words mean
+
+// Whether `day` is this long after `anchor`.
+pub spec fn Span.is_after(self, anchor: Day, day: Day) -> Bool {
+  day >= moved(anchor, @least, @unit)
+    and if @most is some(most) { day <= moved(anchor, most, @unit) }
+}
+
+pub spec fn Span.is_before(self, anchor: Day, day: Day) -> Bool {
+  day <= moved(anchor, -@least, @unit)
+    and if @most is some(most) { day >= moved(anchor, -most, @unit) }
+}
+
+// Whether all of `text` is "at least N", "at most N", "N to M" or "N", and gives these limits when
+// each number stands for `size`.
+pub spec fn says_limits(text: Str, size: Int, least: Int, most: Int?) -> Bool {
+  if text.strip_prefix("at least ") is some(low) {
+    return is_number(low, size, least) and most is none
+  }
+
+  limit = most else return false
+  if text.strip_prefix("at most ") is some(high) {
+    return least == 0 and is_number(high, size, limit)
+  }
+
+  if text.cut_text(" to ") is (low, some(high)) {
+    return is_number(low, size, least) and is_number(high, size, limit) and least <= limit
+  }
+
+  is_number(text, size, least) and limit == least
+}
+
+spec fn is_number(text: Str, size: Int, total: Int) -> Bool {
+  parse_count(text) is some(number) and total == number * size
+}
+
+pub spec fn says_span(text: Str, span: Span) -> Bool {
+  Span { unit, least, most } = span
+  if text == "the day" { return unit is :days and least == 1 and most == 1 }
+  (counts, some(noun)) = text.cut_last(' ') else return false
+  match noun {
+    "day" | "days" => unit is :days and says_limits(counts, 1, least, most)
+    "week" | "weeks" => unit is :days and says_limits(counts, 7, least, most)
+    "fortnight" | "fortnights" => unit is :days and says_limits(counts, 14, least, most)
+    "month" | "months" => unit is :months and says_limits(counts, 1, least, most)
+    "year" | "years" => unit is :months and says_limits(counts, 12, least, most)
+    else => false
+  }
+}
+
+pub spec fn says_age(text: Str, age: Gap) -> Bool {
+  counts = text.strip_suffix(" years old") else text.strip_suffix(" year old") else text
+  age is :age(least, most) and says_limits(counts, 1, least, most)
+}
+
+// Whatever the length of time, a scene "after" another is never left a day before it, nor the
+// other way round.
+pub proof fn keeps_its_side(text: Str, span: Span, anchor: Day, day: Day) {
+  require says_span(text, span)
+  claim if span.is_after(anchor, day) { day >= anchor }
+  claim if span.is_before(anchor, day) { day <= anchor }
+
+  month = calendar.month_of(anchor)
+  calendar.months_are_in_order(month, month + span.least)
+  calendar.months_are_in_order(month - span.least, month)
+}
+
+// ---- Reading them
+
+pub fn Span.after(self) -> Gap {
+  claim every anchor: Day, day: Day { result.allows(anchor, day) == @is_after(anchor, day) }
+
+  :elapsed(@unit, @least, @most)
+}
+
+pub fn Span.before(self) -> Gap {
+  claim every anchor: Day, day: Day { result.allows(anchor, day) == @is_before(anchor, day) }
+
+  :elapsed(@unit, @most.map(most => -most), -@least)
+}
 
 table Measure | unit: Unit | size: Int {
   day         | :days      | 1
@@ -22,6 +100,8 @@ table Measure | unit: Unit | size: Int {
 
 // Reads "three weeks", "2 to 5 days" or "at least a year".
 pub fn parse_span(text: Str) -> Span? {
+  claim every span: Span { (result == span) == says_span(text, span) }
+
   if text == "the day" { return Span { unit: :days, least: 1, most: 1 } }
   (counts, noun) = text.cut_last(' ')
   measure = try Measure.from_name((try noun).trim_suffix("s"))
@@ -31,6 +111,8 @@ pub fn parse_span(text: Str) -> Span? {
 
 // Reads "nineteen", "20 to 29 years old" or "at most 5".
 pub fn parse_age(text: Str) -> Gap? {
+  claim every age: Gap { (result == age) == says_age(text, age) }
+
   counts = text.strip_suffix(" years old") else text.trim_suffix(" year old")
   (least, most) = try parse_counts(counts)
   :age(least, most)
@@ -56,6 +138,8 @@ const tens: [Str; 8] = [
 
 // Reads digits, or words up to ninety-nine.
 fn parse_count(text: Str) -> Count? {
+  claim if text.parse_digits(10) is some(number) { result == Count.of(number) }
+
   if text.parse_digits(10) is some(number) { return Count.of(number) }
   if text is "a" | "an" { return 1 }
   if small_numbers.find(text) is some(number) { return number }
