@@ -78,6 +78,15 @@ pub proof fn is_before_month(day: Int, month: Int) {
   claim (month_of(day) < month) == (day < start_of(month))
 }
 
+pub proof fn dates_are_in_order(day: Int, other: Int) {
+  claim (day < other)
+    == ((year_of(day), month_of_year(day), day_of_month(day))
+      < (year_of(other), month_of_year(other), day_of_month(other)))
+
+  months_are_in_order(month_of(day), month_of(other))
+  months_are_in_order(month_of(other), month_of(day))
+}
+
 // ---- Working it out
 
 // Counts years from March, which puts each leap day at the end of one.

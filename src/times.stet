@@ -1,7 +1,7 @@
 // Reads dates, weekdays and seasons. The text is in lower case, with one space between its words.
 
 import time
-import ./calendar { Date, Day, Weekday, Year }
+import ./calendar { Date, Day, Weekday, Year, day_of_month, month_of_year, year_of }
 import ./patterns { MonthDay, Pattern }
 
 // A date as it's written, in which some parts may be missing.
@@ -17,8 +17,72 @@ pub table Side | words: Str      | is_later: Bool | least_days: Int {
 
 const no_day = Pattern.period(1, 0)
 
+// ---- What the words mean
+
+// Whether `text` is true of something that happens on `day`.
+pub spec fn is_true_on(text: Str, day: Day) -> Bool {
+  if text.strip_prefix("on or after ") is some(rest) {
+    return parse_date(rest) is some(date) and date.has_begun(day)
+  }
+
+  if text.strip_prefix("on or before ") is some(rest) {
+    return parse_date(rest) is some(date) and not date.has_ended(day)
+  }
+
+  if text.strip_prefix("after ") is some(rest) {
+    return parse_date(rest) is some(date) and date.has_ended(day)
+  }
+
+  if text.strip_prefix("before ") is some(rest) {
+    return parse_date(rest) is some(date) and not date.has_begun(day)
+  }
+
+  bare = without_preposition(text)
+  if parse_weekdays(bare) is some(weekdays) { return weekdays.has(calendar.weekday_of(day)) }
+  if parse_date(bare) is some(date) { return date.includes(day) }
+  parse_ends(bare) is some((first, last)) and is_between(first, last, day)
+}
+
+spec fn PartialDate.includes(self, day: Day) -> Bool {
+  (@year is none or @year == year_of(day))
+    and (@month is none or @month == month_of_year(day))
+    and (@day is none or @day == day_of_month(day))
+}
+
+// With no year, these two are about the year that `day` is in.
+spec fn PartialDate.has_begun(self, day: Day) -> Bool {
+  (year_of(day), month_of_year(day), day_of_month(day))
+    >= (@year else year_of(day), @month else 1, @day else 1)
+}
+
+spec fn PartialDate.has_ended(self, day: Day) -> Bool {
+  (year_of(day), month_of_year(day), day_of_month(day))
+    > (@year else year_of(day), @month else 12, @day else 31)
+}
+
+spec fn is_between(first: PartialDate, last: PartialDate, day: Day) -> Bool {
+  is_over_new_year = first.year is none
+    and (last.month else 12, last.day else 31) < (first.month else 1, first.day else 1)
+  if is_over_new_year {
+    first.has_begun(day) or not last.has_ended(day)
+  } else {
+    first.has_begun(day) and not last.has_ended(day)
+  }
+}
+
+// A date has some part, and no gap between its parts as "the 13th 1912" has.
+spec fn PartialDate.is_well_formed(self) -> Bool {
+  if @month is some(month) { 1 <= month <= 12 } else { (@year is none) != (@day is none) }
+}
+
+// ---- Reading them
+
 // Reads "on a saturday", "in june", "on 15 june 1912", "before 1914" or "from march to may".
 pub fn parse_pattern(text: Str) -> Pattern? {
+  claim if result is some(pattern) {
+    every day: Day { pattern.matches(day) == is_true_on(text, day) }
+  }
+
   for side in Side.all {
     if text.strip_prefix(side.words) is some(rest) {
       return one_side_of(try parse_date(rest), side)
@@ -29,13 +93,18 @@ pub fn parse_pattern(text: Str) -> Pattern? {
   if parse_weekdays(bare) is some(weekdays) { return :weekdays(weekdays) }
   if parse_date(bare) is some(date) { return during(date) }
 
-  (first, last) = if bare.strip_prefix("between ") is some(ends) {
+  (first, last) = try parse_ends(bare)
+  between(first, last)
+}
+
+fn parse_ends(text: Str) -> (PartialDate, PartialDate)? {
+  (first, last) = if text.strip_prefix("between ") is some(ends) {
     ends.cut_text(" and ")
   } else {
-    bare.trim_prefix("from ").cut_text(" to ")
+    text.trim_prefix("from ").cut_text(" to ")
   }
 
-  between(try parse_date(first), try parse_date(try last))
+  (try parse_date(first), try parse_date(try last))
 }
 
 pub fn without_preposition(text: Str) -> Str {
@@ -58,6 +127,8 @@ fn parse_weekdays(text: Str) -> List<Weekday>? {
 }
 
 fn parse_date(text: Str) -> PartialDate? {
+  claim if result is some(date) { date.is_well_formed() }
+
   match text.split('-').list() {
     [year, month, day] => {
       number = try month.parse_digits(10)
@@ -69,6 +140,8 @@ fn parse_date(text: Str) -> PartialDate? {
 }
 
 fn parse_date_in_words(text: Str) -> PartialDate? {
+  claim if result is some(date) { date.is_well_formed() }
+
   var date = PartialDate {}
   for word in text.split(' ') {
     if word is "the" | "of" { continue }
@@ -110,11 +183,19 @@ fn parse_day(word: Str) -> Int? {
 // A date such as 31 June is the manuscript's mistake and not the editor's. So it's read, as a
 // pattern that no day matches, and is then reported as a clash.
 fn during(date: PartialDate) -> Pattern {
+  proved require date.is_well_formed()
+  claim every day: Day { result.matches(day) == date.includes(day) }
+
   if date.month is none and date.day is some(day) { return :day_of_month(day) }
   between(date, date) else no_day
 }
 
 fn between(first: PartialDate, last: PartialDate) -> Pattern? {
+  proved require first.is_well_formed() and last.is_well_formed()
+  claim if result is some(pattern) {
+    every day: Day { pattern.matches(day) == is_between(first, last, day) }
+  }
+
   if first.year is none and last.year is none {
     return :yearly(
       MonthDay { month: try first.month, day: first.day else 1 },
@@ -139,12 +220,32 @@ fn one_side_of(date: PartialDate, side: Side) -> Pattern? {
 }
 
 fn PartialDate.first_day(self) -> Day? {
-  calendar.day_of(Date { year: try @year, month: @month else 1, day: @day else 1 })
+  claim (result is not none)
+    == (@year is some(year) and calendar.is_real(year, @month else 1, @day else 1))
+  claim if result is some(first) {
+    every day: Day { @has_begun(day) == (day >= first) }
+  }
+
+  first = try calendar.day_of(Date { year: try @year, month: @month else 1, day: @day else 1 })
+  prove every day: Day { @has_begun(day) == (day >= first) } by {
+    calendar.dates_are_in_order(day, first)
+  }
+
+  first
 }
 
 fn PartialDate.last_day(self) -> Day? {
+  claim if result is some(last) {
+    every day: Day { @has_ended(day) == (day > last) }
+  }
+
   year = try @year
   month = @month else 12
   day = @day else calendar.month_length((year - 1) * 12 + month - 1)
-  calendar.day_of(Date { year, month, day })
+  last = try calendar.day_of(Date { year, month, day })
+  prove every other: Day { @has_ended(other) == (other > last) } by {
+    calendar.dates_are_in_order(last, other)
+  }
+
+  last
 }
