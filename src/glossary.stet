@@ -22,8 +22,17 @@ type Name = event(Size) | person(birth: Size)
 pub type Glossary {
   pub readonly events: List<Event> = [],
   names: Map<Text, Name> = Map(),
-  phrases: Map<Text, Phrase> = Map(),
+  pub readonly phrases: Map<Text, Phrase> = Map(),
   ranges: Set<Text> = Set(),  // each definition's range, and its core
+}
+
+// Whether `meaning` is what the range in a definition says.
+pub spec fn says_range(range: Str, meaning: Meaning) -> Bool {
+  match meaning {
+    :span(span) => amounts.says_span(range, span)
+    :age(age) => amounts.says_age(range, age)
+    :time(pattern) => times.says_pattern(range, pattern)
+  }
 }
 
 pub fn Glossary.new() -> Glossary { Glossary {} }
@@ -34,7 +43,7 @@ pub fn plain(text: Str) -> Text {
   unicode.name_key(text).replace("’", "'").words().map(word => word.trim_suffix(".")).join(" ")
 }
 
-fn key(name: Str) -> Text { plain(name).trim_prefix("the ") }
+pub fn key(name: Str) -> Text { plain(name).trim_prefix("the ") }
 
 // Returns what's left of "at least a month", "twenty years old" or "in June" without the words
 // around it. If that's a defined phrase, the editor can't have meant its built-in meaning.
@@ -47,15 +56,34 @@ pub fn core_of(text: Str) -> Text {
 }
 
 pub fn Glossary.add_scene(edit self, name: Str) {
+  claim if succeeds {
+    @events == old @events + [Event { name, kind: :scene }] and @event(name) == old @events.size
+  }
+
+  claim keeps_names(old self, self)
+
   @add_name(name, :event(@events.size))
   @events.push(Event { name, kind: :scene })
 }
 
 pub fn Glossary.add_person(edit self, name: Str) {
+  claim if succeeds {
+    @events == old @events + [Event { name: "{name}'s birth", kind: :birth }]
+      and @birth_of(name) == old @events.size
+      and @event("{name}'s birth") == old @events.size
+  }
+
+  claim keeps_names(old self, self)
+
   birth = "{name}'s birth"
   @add_name(name, :person(@events.size))
   @add_name(birth, :event(@events.size))
   @events.push(Event { name: birth, kind: :birth })
+}
+
+// A name never comes to stand for something else.
+pub spec fn keeps_names(before: Glossary, after: Glossary) -> Bool {
+  every name, meaning in before.names { after.names.get(name) == meaning }
 }
 
 fn Glossary.add_name(edit self, name: Str, meaning: Name) {
@@ -65,6 +93,18 @@ fn Glossary.add_name(edit self, name: Str, meaning: Name) {
 }
 
 pub fn Glossary.define(edit self, phrase: Str, range: Str) {
+  // The phrase was new, and now means its range.
+  claim if succeeds {
+    (old self).phrase(phrase) is none
+      and @phrase(phrase) is some(found)
+      and says_range(plain(range), found.meaning)
+  }
+
+  // No other phrase gains a meaning, or changes its own.
+  claim every other: Text {
+    if fails or other != key(phrase) { @phrases.get(other) == (old @phrases).get(other) }
+  }
+
   if key(phrase).is_empty() or phrase.contains(", ") {
     fail Unreadable { reason: "a phrase needs some words, and can't have a comma" }
   }
@@ -87,6 +127,8 @@ pub fn Glossary.define(edit self, phrase: Str, range: Str) {
 }
 
 fn parse_meaning(text: Str) -> Meaning? {
+  claim if result is some(meaning) { says_range(text, meaning) }
+
   if text.ends_with(" old") { return :age(try amounts.parse_age(text)) }
   if amounts.parse_span(text) is some(span) { return :span(span) }
   :time(try times.parse_pattern(text))

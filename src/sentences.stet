@@ -3,6 +3,7 @@
 
 import ./amounts { Span }
 import ./facts { Fact }
+import ./gaps { Gap }
 import ./glossary { Glossary, Unreadable, core_of, plain }
 import ./patterns { Pattern }
 import ./times { Side }
@@ -12,6 +13,29 @@ pub data Statement { wording: Text, fact: Fact }
 
 // A value that was read, and the definition that it came from if it was a phrase.
 data Reading<T> { value: T, definition: Text? = none }
+
+// ---- What the words mean
+
+// In these three, words that the editor has defined have that meaning and no other. Any other words
+// have to be exact.
+
+pub spec fn means_span(glossary: Glossary, text: Str, span: Span) -> Bool {
+  if glossary.phrase(text) is some(found) { return found.meaning == :span(span) }
+  glossary.phrase(core_of(text)) is none and amounts.says_span(plain(text), span)
+}
+
+pub spec fn means_age(glossary: Glossary, text: Str, age: Gap) -> Bool {
+  if glossary.phrase(text) is some(found) { return found.meaning == :age(age) }
+  glossary.phrase(core_of(text)) is none and amounts.says_age(plain(text), age)
+}
+
+pub spec fn means_time(glossary: Glossary, text: Str, pattern: Pattern) -> Bool {
+  phrase = glossary.phrase(text) else glossary.phrase(times.without_preposition(plain(text)))
+  if phrase is some(found) { return found.meaning == :time(pattern) }
+  times.says_pattern(plain(text), pattern)
+}
+
+// ---- Reading them
 
 // `sentence` has one space between its words.
 pub fn read_sentence(glossary: Glossary, sentence: Str) -> List<Statement> {
@@ -145,9 +169,9 @@ fn read_order(glossary: Glossary, event: Size, part: Str) -> Reading<Fact> {
   refuse("\"{name}\" isn't a listed scene or birth{or_date}")
 }
 
-// In the next three, words that the editor has defined never have their built-in meaning.
-
 fn read_pattern(glossary: Glossary, text: Str) -> Reading<Pattern>? {
+  claim if result is some(reading) { means_time(glossary, text, reading.value) }
+
   phrase = glossary.phrase(text) else glossary.phrase(times.without_preposition(plain(text)))
   found = phrase else return Reading { value: try times.parse_pattern(plain(text)) }
   :time(pattern) = found.meaning else return none
@@ -155,6 +179,8 @@ fn read_pattern(glossary: Glossary, text: Str) -> Reading<Pattern>? {
 }
 
 fn read_span(glossary: Glossary, text: Str) -> Reading<Span> {
+  claim if succeeds { means_span(glossary, text, result.value) }
+
   if glossary.phrase(text) is some(found) and found.meaning is :span(span) {
     return Reading { value: span, definition: found.definition }
   }
@@ -164,6 +190,13 @@ fn read_span(glossary: Glossary, text: Str) -> Reading<Span> {
 }
 
 fn read_age(glossary: Glossary, event: Size, birth: Size, text: Str) -> Reading<Fact> {
+  claim if succeeds {
+    result.value is :follows(subject, anchor, age)
+      and subject == event
+      and anchor == birth
+      and means_age(glossary, text, age)
+  }
+
   if glossary.phrase(text) is some(found) and found.meaning is :age(age) {
     return Reading { value: :follows(event, birth, age), definition: found.definition }
   }

@@ -19,6 +19,10 @@ const no_day = Pattern.period(1, 0)
 
 // ---- What the words mean
 
+pub spec fn says_pattern(text: Str, pattern: Pattern) -> Bool {
+  every day: Day { pattern.matches(day) == is_true_on(text, day) }
+}
+
 // Whether `text` is true of something that happens on `day`.
 pub spec fn is_true_on(text: Str, day: Day) -> Bool {
   if text.strip_prefix("on or after ") is some(rest) {
@@ -79,9 +83,7 @@ spec fn PartialDate.is_well_formed(self) -> Bool {
 
 // Reads "on a saturday", "in june", "on 15 june 1912", "before 1914" or "from march to may".
 pub fn parse_pattern(text: Str) -> Pattern? {
-  claim if result is some(pattern) {
-    every day: Day { pattern.matches(day) == is_true_on(text, day) }
-  }
+  claim if result is some(pattern) { says_pattern(text, pattern) }
 
   for side in Side.all {
     if text.strip_prefix(side.words) is some(rest) {
