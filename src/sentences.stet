@@ -1,7 +1,10 @@
 // Reads a sentence such as "the wedding is on a Saturday in June, three weeks after the fire".
 // Each part of it becomes a statement of its own, so that a clash can point to just that part.
 
+part meanings
+
 import ./amounts { Span }
+import ./calendar { Day }
 import ./facts { Fact }
 import ./gaps { Gap }
 import ./glossary { Glossary, Unreadable, core_of, plain }
@@ -14,31 +17,10 @@ pub data Statement { wording: Text, fact: Fact }
 // A value that was read, and the definition that it came from if it was a phrase.
 data Reading<T> { value: T, definition: Text? = none }
 
-// ---- What the words mean
-
-// In these three, words that the editor has defined have that meaning and no other. Any other words
-// have to be exact.
-
-pub spec fn means_span(glossary: Glossary, text: Str, span: Span) -> Bool {
-  if glossary.phrase(text) is some(found) { return found.meaning == :span(span) }
-  glossary.phrase(core_of(text)) is none and amounts.says_span(plain(text), span)
-}
-
-pub spec fn means_age(glossary: Glossary, text: Str, age: Gap) -> Bool {
-  if glossary.phrase(text) is some(found) { return found.meaning == :age(age) }
-  glossary.phrase(core_of(text)) is none and amounts.says_age(plain(text), age)
-}
-
-pub spec fn means_time(glossary: Glossary, text: Str, pattern: Pattern) -> Bool {
-  phrase = glossary.phrase(text) else glossary.phrase(times.without_preposition(plain(text)))
-  if phrase is some(found) { return found.meaning == :time(pattern) }
-  times.says_pattern(plain(text), pattern)
-}
-
-// ---- Reading them
-
 // `sentence` has one space between its words.
 pub fn read_sentence(glossary: Glossary, sentence: Str) -> List<Statement> {
+  claim if succeeds { are_read_from(glossary, sentence, result) }
+
   // The longest subject comes first, since "Ada" may be a person and "Ada is found" a scene.
   splits = cuts(sentence, ["is", "was"])
   for (subject, verb, rest) in reverse splits {
@@ -48,12 +30,16 @@ pub fn read_sentence(glossary: Glossary, sentence: Str) -> List<Statement> {
 
     birth = glossary.birth_of(subject) else continue
     if rest.cut(' ') is (first, some(parts)) and plain(first) == "born" {
-      return read_parts(glossary, birth, "{subject} {verb} {first}", parts)
+      statements = read_parts(glossary, birth, "{subject} {verb} {first}", parts)
+      prove is_about_person(glossary, birth, rest, statements)
+      return statements
     }
 
     for (age, _, scene) in cuts(rest, ["at", "in", "during"]) {
       event = glossary.event(scene) else continue
-      return [statement(sentence, read_age(glossary, event, birth, age))]
+      statements: List<Statement> = [statement(sentence, read_age(glossary, event, birth, age))]
+      prove is_about_person(glossary, birth, rest, statements)
+      return statements
     }
 
     refuse("expected \"{subject} {verb} born ...\", or an age and then \"at\" a listed scene")
@@ -67,23 +53,42 @@ pub fn read_sentence(glossary: Glossary, sentence: Str) -> List<Statement> {
 }
 
 fn read_parts(glossary: Glossary, event: Size, opening: Str, parts: Str) -> List<Statement> {
-  var statements = List<Statement>()
-  for part in split_parts(parts) {
-    if read_weekday_and_date(glossary, part) is some(halves) {
-      for (words, pattern) in halves {
-        statements.push(statement("{opening} {words}", falls(event, pattern)))
-      }
-    } else {
-      statements.push(statement("{opening} {part}", read_part(glossary, event, part)))
-    }
+  claim if succeeds { are_parts_of(glossary, event, parts, result) }
+
+  var groups = List<List<Statement>>()
+  texts = split_parts(parts)
+  for at, part in texts {
+    invariant groups.size == at
+      and every done in 0..at { is_part(glossary, event, texts[done], groups[done]) }
+
+    groups.push(read_statements(glossary, event, opening, part))
   }
 
-  statements
+  prove are_parts(glossary, event, texts, groups)
+  groups.flat_map(group => group)
+}
+
+fn read_statements(glossary: Glossary, event: Size, opening: Str, part: Str) -> List<Statement> {
+  claim if succeeds { is_part(glossary, event, part, result) }
+
+  if read_weekday_and_date(glossary, part) is some(halves) {
+    return halves.map(((words, pattern)) => statement("{opening} {words}", falls(event, pattern)))
+  }
+
+  [statement("{opening} {part}", read_part(glossary, event, part))]
 }
 
 // Splits at commas, except the one in "June 14, 1912". By itself, that year would be taken for the
 // subject's, which is wrong for "after June 14, 1912".
 fn split_parts(text: Str) -> List<Text> {
+  // Each piece between two commas begins a part, unless it's a year.
+  claim if succeeds {
+    every piece in text.split_text(", ") {
+      times.parse_year(piece) is not none
+        or any part in result { piece.trim_prefix("and ").is_prefix_of(part) }
+    }
+  }
+
   var parts = List<Text>()
   for piece in text.split_text(", ") {
     if times.parse_year(piece) is not none and edit parts.last() is some(previous) {
@@ -115,6 +120,14 @@ fn refuse_split_date(previous: Str, part: Str) {
 // Splits "on a Saturday in June" or "on Friday the 13th" in two. Other parts need a comma between
 // them, because "a week after the fire in June" could be read in two ways.
 fn read_weekday_and_date(glossary: Glossary, part: Str) -> [(Text, Reading<Pattern>); 2]? {
+  claim if result is some(halves) {
+    any at in 0..part.size {
+      part[at] == ' '
+        and means_time(glossary, part[..at], halves[0].1.value)
+        and means_time(glossary, part[at + 1..], halves[1].1.value)
+    }
+  }
+
   if read_pattern(glossary, part) is not none { return none }
   for at, byte in part.bytes {
     if byte != ' ' { continue }
@@ -129,6 +142,11 @@ fn read_weekday_and_date(glossary: Glossary, part: Str) -> [(Text, Reading<Patte
 }
 
 fn read_part(glossary: Glossary, event: Size, part: Str) -> Reading<Fact> {
+  claim if succeeds {
+    gives_time(glossary, event, part, result.value)
+      or gives_gap(glossary, event, part, result.value)
+  }
+
   if read_pattern(glossary, part) is some(pattern) { return falls(event, pattern) }
 
   text = plain(part)
@@ -150,6 +168,13 @@ fn read_part(glossary: Glossary, event: Size, part: Str) -> Reading<Fact> {
 
 // Reads "after the fire", "on or before the fire" or "three weeks after the fire".
 fn read_order(glossary: Glossary, event: Size, part: Str) -> Reading<Fact> {
+  claim if succeeds {
+    result.value is :follows(subject, anchor, gap)
+      and subject == event
+      and (is_order(glossary, plain(part), anchor, gap)
+        or is_elapsed_time(glossary, part, anchor, gap))
+  }
+
   for side in Side.all {
     anchor = glossary.event(plain(part).strip_prefix(side.words) else continue) else continue
     span = Span { unit: :days, least: side.least_days, most: none }
@@ -190,12 +215,7 @@ fn read_span(glossary: Glossary, text: Str) -> Reading<Span> {
 }
 
 fn read_age(glossary: Glossary, event: Size, birth: Size, text: Str) -> Reading<Fact> {
-  claim if succeeds {
-    result.value is :follows(subject, anchor, age)
-      and subject == event
-      and anchor == birth
-      and means_age(glossary, text, age)
-  }
+  claim if succeeds { gives_age(glossary, event, birth, text, result.value) }
 
   if glossary.phrase(text) is some(found) and found.meaning is :age(age) {
     return Reading { value: :follows(event, birth, age), definition: found.definition }
@@ -221,6 +241,14 @@ fn statement(words: Str, reading: Reading<Fact>) -> Statement {
 
 // Returns each way to cut `text` at one of the keywords, since a name may have one in it too.
 fn cuts(text: Str, keywords: [Str]) -> List<(Text, Text, Text)> {
+  // The keyword is one of the text's words, and the two sides have all of the others.
+  spec all = text.words().list()
+  claim every (before, keyword, after) in result {
+    keywords.has(plain(keyword)) and any at, word in all {
+      keyword == word and before == all[..at].join(" ") and after == all[at + 1..].join(" ")
+    }
+  }
+
   words = text.words().list()
   var found = List<(Text, Text, Text)>()
   for at, word in words {
