@@ -49,9 +49,14 @@ spec fn are_parts(
     and every at, part in parts { is_part(glossary, event, part, groups[at]) }
 }
 
-// A part is one statement, or two if it's a weekday and then a date.
+// A part is one statement, or two if it's a weekday and then a date. A defined phrase is never
+// taken apart.
 spec fn is_part(glossary: Glossary, event: Size, part: Str, statements: [Statement]) -> Bool {
   opaque
+  if defined_as(glossary, part) is not none {
+    return statements is [only] and gives_time(glossary, event, part, only.fact)
+  }
+
   match statements {
     [only] =>
       gives_time(glossary, event, part, only.fact) or gives_gap(glossary, event, part, only.fact)
@@ -76,6 +81,7 @@ spec fn gives_age(glossary: Glossary, event: Size, birth: Size, text: Str, fact:
 }
 
 spec fn gives_gap(glossary: Glossary, event: Size, part: Str, fact: Fact) -> Bool {
+  opaque
   :follows(subject, anchor, gap) = fact else return false
   if part.size > Size.max_items() { return false }  // Only a proof's text can be this long.
   if plain(part).strip_prefix("when ") is some(clause) {
@@ -139,7 +145,17 @@ pub spec fn means_age(glossary: Glossary, text: Str, age: Gap) -> Bool {
 }
 
 pub spec fn means_time(glossary: Glossary, text: Str, pattern: Pattern) -> Bool {
-  phrase = glossary.phrase(text) else glossary.phrase(times.without_preposition(plain(text)))
-  if phrase is some(found) { return found.meaning == :time(pattern) }
+  opaque
+  if defined_as(glossary, text) is some(meaning) { return meaning == :time(pattern) }
   times.says_pattern(plain(text), pattern)
+}
+
+// "At Christmas" uses the phrase "Christmas".
+spec fn defined_as(glossary: Glossary, text: Str) -> Meaning? {
+  if glossary.phrase(text) is some(found) { return found.meaning }
+  if glossary.phrase(times.without_preposition(plain(text))) is some(found) {
+    found.meaning
+  } else {
+    none
+  }
 }

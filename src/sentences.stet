@@ -7,7 +7,7 @@ import ./amounts { Span }
 import ./calendar { Day }
 import ./facts { Fact }
 import ./gaps { Gap }
-import ./glossary { Glossary, Unreadable, core_of, plain }
+import ./glossary { Glossary, Meaning, Phrase, Unreadable, core_of, plain }
 import ./patterns { Pattern }
 import ./times { Side }
 
@@ -71,8 +71,16 @@ fn read_parts(glossary: Glossary, event: Size, opening: Str, parts: Str) -> List
 fn read_statements(glossary: Glossary, event: Size, opening: Str, part: Str) -> List<Statement> {
   claim if succeeds { is_part(glossary, event, part, result) }
 
+  if phrase_for_part(glossary, part) is some(found) and found.meaning is not :time(_) {
+    refuse("can't read \"{part}\" as a date, since you defined \"{found.definition}\"")
+  }
+
   if read_weekday_and_date(glossary, part) is some(halves) {
-    return halves.map(((words, pattern)) => statement("{opening} {words}", falls(event, pattern)))
+    [(start, weekday), (end, date)] = halves
+    return [
+      statement("{opening} {start}", falls(event, weekday)),
+      statement("{opening} {end}", falls(event, date)),
+    ]
   }
 
   [statement("{opening} {part}", read_part(glossary, event, part))]
@@ -120,6 +128,7 @@ fn refuse_split_date(previous: Str, part: Str) {
 // Splits "on a Saturday in June" or "on Friday the 13th" in two. Other parts need a comma between
 // them, because "a week after the fire in June" could be read in two ways.
 fn read_weekday_and_date(glossary: Glossary, part: Str) -> [(Text, Reading<Pattern>); 2]? {
+  claim if result is not none { defined_as(glossary, part) is not some(:time(_)) }
   claim if result is some(halves) {
     any at in 0..part.size {
       part[at] == ' '
@@ -145,6 +154,10 @@ fn read_part(glossary: Glossary, event: Size, part: Str) -> Reading<Fact> {
   claim if succeeds {
     gives_time(glossary, event, part, result.value)
       or gives_gap(glossary, event, part, result.value)
+  }
+
+  claim if succeeds and defined_as(glossary, part) is some(:time(_)) {
+    gives_time(glossary, event, part, result.value)
   }
 
   if read_pattern(glossary, part) is some(pattern) { return falls(event, pattern) }
@@ -194,11 +207,16 @@ fn read_order(glossary: Glossary, event: Size, part: Str) -> Reading<Fact> {
   refuse("\"{name}\" isn't a listed scene or birth{or_date}")
 }
 
+fn phrase_for_part(glossary: Glossary, text: Str) -> Phrase? {
+  glossary.phrase(text) else glossary.phrase(times.without_preposition(plain(text)))
+}
+
 fn read_pattern(glossary: Glossary, text: Str) -> Reading<Pattern>? {
   claim if result is some(reading) { means_time(glossary, text, reading.value) }
+  claim if defined_as(glossary, text) is some(:time(_)) { result is not none }
 
-  phrase = glossary.phrase(text) else glossary.phrase(times.without_preposition(plain(text)))
-  found = phrase else return Reading { value: try times.parse_pattern(plain(text)) }
+  found = phrase_for_part(glossary, text)
+    else return Reading { value: try times.parse_pattern(plain(text)) }
   :time(pattern) = found.meaning else return none
   Reading { value: pattern, definition: found.definition }
 }

@@ -135,6 +135,16 @@ test "words that are defined as another kind of thing lose their built-in meanin
   expect read_sentence(glossary, sentence) fails Unreadable { .. }
 }
 
+test "a defined phrase isn't taken apart, even if it's not a time of year" {
+  phrase = each("the day after the fire", "a Saturday in June", "when Ada is nineteen")
+  var as_time = sample(), as_length = sample()
+  as_time.define(phrase, "the 13th")
+  as_length.define(phrase, "1 to 3 days")
+  expect read_sentence(as_time, "the wedding is {phrase}").map(each => each.fact)
+    == [:falls(wedding, :day_of_month(13))]
+  expect read_sentence(as_length, "the wedding is {phrase}") fails Unreadable { .. }
+}
+
 test "a phrase doesn't get its built-in meaning back inside a longer amount" {
   expect refusal("the wedding is at least a month after the fire")
     == "can't read \"at least a month\" as a length of time, since you defined \"a month: 28 to 31 days\""
