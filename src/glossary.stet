@@ -60,7 +60,7 @@ pub fn Glossary.add_scene(edit self, name: Str) {
     @events == old @events + [Event { name, kind: :scene }] and @event(name) == old @events.size
   }
 
-  claim keeps_names(old self, self)
+  claim keeps_names(old self, self) and identical(@phrases, old @phrases)
 
   @add_name(name, :event(@events.size))
   @events.push(Event { name, kind: :scene })
@@ -73,7 +73,7 @@ pub fn Glossary.add_person(edit self, name: Str) {
       and @event("{name}'s birth") == old @events.size
   }
 
-  claim keeps_names(old self, self)
+  claim keeps_names(old self, self) and identical(@phrases, old @phrases)
 
   birth = "{name}'s birth"
   @add_name(name, :person(@events.size))

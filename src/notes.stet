@@ -1,8 +1,8 @@
 // Reads the editor's file of notes, in which each line is a heading, a colon and some text.
 
 import ./book { Book, Clue, Years }
-import ./glossary { Glossary, Unreadable, plain }
-import ./sentences
+import ./glossary { Glossary, Unreadable, key, plain, says_range }
+import ./sentences { Statement }
 import ./times
 
 // `line` is none if the mistake is something that's missing.
@@ -13,41 +13,105 @@ type Entry = years | scenes | people | definition(phrase: Text) | clue(page: Int
 
 type Line { number: Int, entry: Entry, text: Text }
 
+// ---- What the notes say
+
+// Whether `lines` are all of the notes' lines but the blanks and comments, each with its number.
+spec fn are_lines_of(texts: [Str], lines: [Line]) -> Bool {
+  (every index, text in texts {
+    is_ignored(text) or any line in lines { line.number == index + 1 }
+  })
+    and every line in lines {
+      1 <= line.number <= texts.size and is_line(texts[line.number - 1], line)
+    }
+}
+
+spec fn is_ignored(text: Str) -> Bool {
+  opaque
+  not has_inner_break(text)
+    and (with_single_spaces(text) == "" or with_single_spaces(text).starts_with("#"))
+}
+
+spec fn is_line(text: Str, line: Line) -> Bool {
+  opaque
+  not has_inner_break(text)
+    and not is_ignored(text)
+    and read_line(line.number, with_single_spaces(text)) returns read
+    and read == line
+}
+
+// Whether the glossary has each phrase that's defined, with that line's range, and no others.
+spec fn has_phrases_of(lines: [Line], glossary: Glossary) -> Bool {
+  (every line in lines {
+    if line.entry is :definition(words) { has_phrase(glossary, words, line.text) }
+  })
+    and every known, _ in glossary.phrases {
+      any line in lines { defines(line, known) }
+    }
+}
+
+spec fn has_phrase(glossary: Glossary, words: Str, range: Str) -> Bool {
+  glossary.phrase(words) is some(found) and says_range(plain(range), found.meaning)
+}
+
+spec fn defines(line: Line, known: Str) -> Bool {
+  line.entry is :definition(words) and key(words) == known
+}
+
+spec fn are_years_of(lines: [Line], years: Years?) -> Bool {
+  every line in lines {
+    if line.entry is :years { years is not none and parse_years(plain(line.text)) == years }
+  }
+}
+
+// Whether `clues` are every statement on every page's line, and nothing else.
+spec fn are_clues_of(lines: [Line], glossary: Glossary, clues: [Clue]) -> Bool {
+  (every line in lines { is_noted(line, glossary, clues) }) and every clue in clues {
+    any line in lines { is_source_of(line, glossary, clue) }
+  }
+}
+
+spec fn is_noted(line: Line, glossary: Glossary, clues: [Clue]) -> Bool {
+  :clue(page) = line.entry else return true
+  sentences.read_sentence(glossary, line.text.trim_suffix(".")) returns statements
+    and every statement in statements {
+      any clue in clues { quotes(clue, page, line.number, statement) }
+    }
+}
+
+spec fn is_source_of(line: Line, glossary: Glossary, clue: Clue) -> Bool {
+  :clue(page) = line.entry else return false
+  sentences.read_sentence(glossary, line.text.trim_suffix(".")) returns statements
+    and any statement in statements { quotes(clue, page, line.number, statement) }
+}
+
+spec fn quotes(clue: Clue, page: Int, line: Int, statement: Statement) -> Bool {
+  clue.page == page
+    and clue.line == line
+    and clue.wording == statement.wording
+    and clue.fact == statement.fact
+}
+
+// ---- Reading them
+
 // Fails with every mistake in the notes, in order.
 pub fn read_book(notes: Str) -> Book {
-  var lines = List<Line>(), mistakes = List<Mistake>()
-  for index, text in notes.trim_prefix("\u{feff}").lines() {
-    tidy = with_single_spaces(text)
-    if has_inner_break(text) {
-      mistakes.push(Mistake {
-        line: index + 1,
-        reason: "this line has a word processor's line break inside it. Make that an ordinary one",
-      })
-    } else if not tidy.is_empty() and not tidy.starts_with("#") {
-      noting(edit mistakes, index + 1, () => lines.push(read_line(index + 1, tidy)))
+  // No line is skipped, every part of one is a clue with that line's page, and phrases mean only
+  // what these notes define.
+  claim if succeeds {
+    any lines: List<Line>, glossary: Glossary {
+      are_lines_of(notes.trim_prefix("\u{feff}").lines(), lines)
+        and has_phrases_of(lines, glossary)
+        and are_years_of(lines, result.years)
+        and result.events == glossary.events
+        and are_clues_of(lines, glossary, result.clues)
     }
   }
 
   // A clue may use a name or a phrase from a later line, so those are read first.
-  var glossary = Glossary.new(), years: Years? = none
-  for line in lines {
-    noting(edit mistakes, line.number, () => declare(line, edit glossary, edit years))
-  }
-
-  var clues = List<Clue>()
-  for line in lines {
-    :clue(page) = line.entry else continue
-    noting(edit mistakes, line.number, () => {
-      for statement in sentences.read_sentence(glossary, line.text.trim_suffix(".")) {
-        clues.push(Clue {
-          page,
-          line: line.number,
-          wording: statement.wording,
-          fact: statement.fact,
-        })
-      }
-    })
-  }
+  var mistakes = List<Mistake>()
+  lines = read_lines(notes.trim_prefix("\u{feff}").lines(), edit mistakes)
+  (glossary, years) = read_declarations(lines, edit mistakes)
+  clues = read_clues(lines, glossary, edit mistakes)
 
   if not lines.any(line => line.entry is :years) {
     mistakes.push(Mistake {
@@ -61,6 +125,73 @@ pub fn read_book(notes: Str) -> Book {
   }
 
   fail BadNotes { mistakes: mistakes.sorted_by(mistake => mistake.line else 0) }
+}
+
+fn read_lines(texts: [Str], edit mistakes: List<Mistake>) -> List<Line> {
+  claim if mistakes.is_empty() { are_lines_of(texts, result) }
+
+  var lines = List<Line>()
+  for index, text in texts {
+    invariant if mistakes.is_empty() { are_lines_of(texts[..index], lines) }
+
+    tidy = with_single_spaces(text)
+    if has_inner_break(text) {
+      mistakes.push(Mistake {
+        line: index + 1,
+        reason: "this line has a word processor's line break inside it. Make that an ordinary one",
+      })
+    } else if not tidy.is_empty() and not tidy.starts_with("#") {
+      noting(edit mistakes, index + 1, () => lines.push(read_line(index + 1, tidy)))
+    }
+  }
+
+  lines
+}
+
+fn read_declarations(lines: [Line], edit mistakes: List<Mistake>) -> (Glossary, Years?) {
+  claim mistakes.size >= old mistakes.size
+  claim if mistakes.is_empty() {
+    has_phrases_of(lines, result.0) and are_years_of(lines, result.1)
+  }
+
+  var glossary = Glossary.new(), years: Years? = none
+  for at, line in lines {
+    invariant if mistakes.is_empty() {
+      has_phrases_of(lines[..at], glossary) and are_years_of(lines[..at], years)
+    }
+
+    noting(edit mistakes, line.number, () => declare(line, edit glossary, edit years))
+  }
+
+  (glossary, years)
+}
+
+fn read_clues(lines: [Line], glossary: Glossary, edit mistakes: List<Mistake>) -> List<Clue> {
+  claim mistakes.size >= old mistakes.size
+  claim if mistakes.is_empty() { are_clues_of(lines, glossary, result) }
+
+  var clues = List<Clue>()
+  for at, line in lines {
+    invariant if mistakes.is_empty() { are_clues_of(lines[..at], glossary, clues) }
+
+    noting(edit mistakes, line.number, () => clues.append(clues_on(line, glossary)))
+  }
+
+  clues
+}
+
+fn clues_on(line: Line, glossary: Glossary) -> List<Clue> {
+  claim if succeeds {
+    is_noted(line, glossary, result) and every clue in result { is_source_of(line, glossary, clue) }
+  }
+
+  :clue(page) = line.entry else return []
+  sentences.read_sentence(glossary, line.text.trim_suffix(".")).map(statement => Clue {
+    page,
+    line: line.number,
+    wording: statement.wording,
+    fact: statement.fact,
+  })
 }
 
 // Runs `step`, and notes it as a mistake on this line if it fails.
@@ -95,6 +226,14 @@ fn has_inner_break(line: Str) -> Bool {
 }
 
 fn read_line(number: Int, line: Str) -> Line {
+  // The text is all that follows the first colon, and a page is the number just before that.
+  claim if succeeds {
+    result.number == number
+      and line.cut(':') is (heading, some(text))
+      and result.text == text.trim()
+      and if result.entry is :clue(page) { parse_page(heading.trim().lower_ascii()) == page }
+  }
+
   (heading, rest) = line.cut(':')
   if rest is some(text) and parse_heading(heading.trim()) is some(entry) {
     return Line { number, entry, text: text.trim() }
@@ -119,6 +258,12 @@ fn parse_heading(heading: Str) -> Entry? {
 }
 
 fn parse_page(heading: Str) -> Int? {
+  claim if result is some(page) {
+    any word in ["page", "p.", "p"] {
+      heading.strip_prefix(word) is some(digits) and digits.trim().parse_digits(10) == page
+    }
+  }
+
   number =
     heading.strip_prefix("page") else heading.strip_prefix("p.") else heading.strip_prefix("p")
   Int.of(try (try number).trim().parse_digits(10))
