@@ -56,6 +56,7 @@ pub fn core_of(text: Str) -> Text {
 }
 
 pub fn Glossary.add_scene(edit self, name: Str) {
+  claim if succeeds { @has_scene(name) }
   claim if succeeds {
     @events == old @events + [Event { name, kind: :scene }] and @event(name) == old @events.size
   }
@@ -67,6 +68,7 @@ pub fn Glossary.add_scene(edit self, name: Str) {
 }
 
 pub fn Glossary.add_person(edit self, name: Str) {
+  claim if succeeds { @has_person(name) }
   claim if succeeds {
     @events == old @events + [Event { name: "{name}'s birth", kind: :birth }]
       and @birth_of(name) == old @events.size
@@ -81,9 +83,27 @@ pub fn Glossary.add_person(edit self, name: Str) {
   @events.push(Event { name: birth, kind: :birth })
 }
 
+// Whether a name stands for a scene that a report calls by that name.
+pub spec fn Glossary.has_scene(self, name: Str) -> Bool {
+  opaque
+  @event(name) is some(number)
+    and @events.get(number) is some(event)
+    and event.name == name
+    and event.kind is :scene
+}
+
+pub spec fn Glossary.has_person(self, name: Str) -> Bool {
+  opaque
+  @birth_of(name) is some(number)
+    and @events.get(number) is some(event)
+    and event.name == name + "'s birth"
+    and event.kind is :birth
+}
+
 // A name never comes to stand for something else.
 pub spec fn keeps_names(before: Glossary, after: Glossary) -> Bool {
-  every name, meaning in before.names { after.names.get(name) == meaning }
+  before.events.is_prefix_of(after.events)
+    and every name, meaning in before.names { after.names.get(name) == meaning }
 }
 
 fn Glossary.add_name(edit self, name: Str, meaning: Name) {
@@ -99,6 +119,8 @@ pub fn Glossary.define(edit self, phrase: Str, range: Str) {
       and @phrase(phrase) is some(found)
       and says_range(plain(range), found.meaning)
   }
+
+  claim keeps_names(old self, self)
 
   // No other phrase gains a meaning, or changes its own.
   claim every other: Text {

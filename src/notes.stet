@@ -1,7 +1,7 @@
 // Reads the editor's file of notes, in which each line is a heading, a colon and some text.
 
 import ./book { Book, Clue, Years }
-import ./glossary { Glossary, Unreadable, key, plain, says_range }
+import ./glossary { Glossary, Unreadable, keeps_names, key, plain, says_range }
 import ./sentences { Statement }
 import ./times
 
@@ -57,6 +57,35 @@ spec fn defines(line: Line, known: Str) -> Bool {
   line.entry is :definition(words) and key(words) == known
 }
 
+// Whether each name that's listed stands for its own scene or birth.
+spec fn has_names_of(lines: [Line], glossary: Glossary) -> Bool {
+  every line in lines { has_names_on(line, glossary) }
+}
+
+spec fn has_names_on(line: Line, glossary: Glossary) -> Bool {
+  opaque
+  match line.entry {
+    :scenes => has_scenes(glossary, names_in(line.text))
+    :people => has_people(glossary, names_in(line.text))
+    :years | :definition(_) | :clue(_) => true
+  }
+}
+
+spec fn has_scenes(glossary: Glossary, names: [Text]) -> Bool {
+  opaque
+  every name in names { glossary.has_scene(name) }
+}
+
+spec fn has_people(glossary: Glossary, names: [Text]) -> Bool {
+  opaque
+  every name in names { glossary.has_person(name) }
+}
+
+proof fn names_stay(lines: [Line], before: Glossary, after: Glossary) {
+  require keeps_names(before, after), has_names_of(lines, before)
+  claim has_names_of(lines, after)
+}
+
 spec fn are_years_of(lines: [Line], years: Years?) -> Bool {
   every line in lines {
     if line.entry is :years { years is not none and parse_years(plain(line.text)) == years }
@@ -100,6 +129,7 @@ pub fn read_book(notes: Str) -> Book {
   claim if succeeds {
     any lines: List<Line>, glossary: Glossary {
       are_lines_of(notes.trim_prefix("\u{feff}").lines(), lines)
+        and has_names_of(lines, glossary)
         and has_phrases_of(lines, glossary)
         and are_years_of(lines, result.years)
         and result.events == glossary.events
@@ -150,6 +180,7 @@ fn read_lines(texts: [Str], edit mistakes: List<Mistake>) -> List<Line> {
 
 fn read_declarations(lines: [Line], edit mistakes: List<Mistake>) -> (Glossary, Years?) {
   claim mistakes.size >= old mistakes.size
+  claim if mistakes.is_empty() { has_names_of(lines, result.0) }
   claim if mistakes.is_empty() {
     has_phrases_of(lines, result.0) and are_years_of(lines, result.1)
   }
@@ -160,7 +191,11 @@ fn read_declarations(lines: [Line], edit mistakes: List<Mistake>) -> (Glossary, 
       has_phrases_of(lines[..at], glossary) and are_years_of(lines[..at], years)
     }
 
+    invariant if mistakes.is_empty() { has_names_of(lines[..at], glossary) }
+
+    spec before = glossary
     noting(edit mistakes, line.number, () => declare(line, edit glossary, edit years))
+    proof if mistakes.is_empty() { names_stay(lines[..at], before, glossary) }
   }
 
   (glossary, years)
@@ -270,6 +305,9 @@ fn parse_page(heading: Str) -> Int? {
 }
 
 fn declare(line: Line, edit glossary: Glossary, edit years: Years?) {
+  claim keeps_names(old glossary, glossary)
+  claim if succeeds { has_names_on(line, glossary) }
+
   match line.entry {
     :years => {
       if years is not none {
@@ -280,12 +318,40 @@ fn declare(line: Line, edit glossary: Glossary, edit years: Years?) {
         reason: "expected a year, or a first and a last as in \"1910 to 1914\"",
       }
     }
-    :scenes => for name in line.text.split(',') { glossary.add_scene(name.trim()) }
-    :people => for name in line.text.split(',') { glossary.add_person(name.trim()) }
+    :scenes => add_scenes(names_in(line.text), edit glossary)
+    :people => add_people(names_in(line.text), edit glossary)
     :definition(phrase) => glossary.define(phrase, line.text)
     :clue(_) => {}
   }
 }
+
+fn add_scenes(names: [Text], edit glossary: Glossary) {
+  claim keeps_names(old glossary, glossary) and identical(glossary.phrases, old glossary.phrases)
+  claim if succeeds { has_scenes(glossary, names) }
+
+  for at, name in names {
+    invariant keeps_names(old glossary, glossary)
+      and identical(glossary.phrases, old glossary.phrases)
+    invariant every done in names[..at] { glossary.has_scene(done) }
+
+    glossary.add_scene(name)
+  }
+}
+
+fn add_people(names: [Text], edit glossary: Glossary) {
+  claim keeps_names(old glossary, glossary) and identical(glossary.phrases, old glossary.phrases)
+  claim if succeeds { has_people(glossary, names) }
+
+  for at, name in names {
+    invariant keeps_names(old glossary, glossary)
+      and identical(glossary.phrases, old glossary.phrases)
+    invariant every done in names[..at] { glossary.has_person(done) }
+
+    glossary.add_person(name)
+  }
+}
+
+fn names_in(text: Str) -> List<Text> { text.split(',').map(name => "{name.trim()}") }
 
 fn parse_years(text: Str) -> Years? {
   (start, end) = text.cut_text(" to ")
