@@ -107,7 +107,7 @@ fn amount_near(edit rng: Rng, truth: Int) -> (Text, Amount) {
   }
 }
 
-fn ordinal(day: Int) -> Text {
+pub fn ordinal(day: Int) -> Text {
   "{day}" + match day {
     1 | 21 | 31 => "st"
     2 | 22 => "nd"

@@ -93,7 +93,7 @@ fn split_parts(text: Str) -> List<Text> {
   claim if succeeds {
     every piece in text.split_text(", ") {
       times.parse_year(piece) is not none
-        or any part in result { piece.trim_prefix("and ").is_prefix_of(part) }
+        or any part in result { without_and(piece).is_prefix_of(part) }
     }
   }
 
@@ -102,13 +102,21 @@ fn split_parts(text: Str) -> List<Text> {
     if times.parse_year(piece) is not none and edit parts.last() is some(previous) {
       previous.add(" {piece}")
     } else {
-      parts.push(piece.trim_prefix("and "))
+      parts.push(without_and(piece))
     }
   }
 
   for at in 1..parts.size { refuse_split_date(parts[at - 1], parts[at]) }
 
   parts
+}
+
+fn without_and(piece: Str) -> Str {
+  if piece.cut(' ') is (first, some(rest)) and first.equals_no_case_ascii("and") {
+    rest
+  } else {
+    piece
+  }
 }
 
 // "June 14, 1912 to 1913" could be one range, or 14 June in either year.

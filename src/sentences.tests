@@ -1,3 +1,7 @@
+import time
+import ./author
+import ./helpers { day }
+
 const fire = 0
 const wedding = 1
 const night = 2
@@ -61,10 +65,35 @@ test "the order of two events" {
   expect facts_in("The Wedding WAS the day before the fire") == wedding_from_fire(-1, -1)
 }
 
+test "an \"and\" after a comma can be in capitals, like any other word" {
+  expect facts_in("THE FIRE IS IN MAY, AND ON A MONDAY")
+    == facts_in("the fire is in May, on a Monday")
+}
+
 test "births and ages" {
   expect facts_in("Ada is at least 18 at the fire") == [:follows(fire, ada, :age(18, none))]
   expect facts_in(each("Ada was born on Friday the 13th", "Ada's birth is a Friday, and the 13th"))
     == [:falls(ada, :weekdays([:friday])), :falls(ada, :day_of_month(13))]
+}
+
+test "every date of a year is read, in every way of writing it" {
+  glossary = sample()
+  year = each(1, 79, 800, 1900, 1912, 2000, 9999)
+  first = time.Date.of(year, 1, 1) else panic("no such year")
+  for date in first.through(time.Date.of(year, 12, 31) else panic("no such year")) {
+    (month, nth, digits) =
+      (time.month_names[date.month - 1], author.ordinal(date.day), year.zero_pad(4))
+    for text in [
+      "{date}",
+      "{date.day} {month} {digits}",
+      "{month} {date.day}, {digits}",
+      "{month[..3]}. {nth} {digits}",
+      "the {nth} of {month}, {digits}",
+    ] {
+      expect read_sentence(glossary, "the fire is on {text}").map(each => each.fact)
+        == [:falls(fire, :period(day("{date}"), day("{date}")))]
+    }
+  }
 }
 
 test "a year after a comma belongs to the date before it" {

@@ -241,3 +241,30 @@ test "a clue is refused once its phrase's definition is taken away" {
     }
   }
 }
+
+test "a stray word anywhere in a clue is reported on its line, and never skipped" {
+  for seed in 0..40 {
+    story = made_up(seed)
+    for at, line in story.lines {
+      if line.clues.is_empty() { continue }
+      words = line.text.words().list()
+      for gap in 0..=words.size {
+        var lines = copy story.lines
+        stray = ["not", "about", "perhaps,", "or"][(seed + gap) % 4]
+        lines[at].text = "{words[..gap].join(" ")} {stray} {words[gap..].join(" ")}"
+        expect notes.read_book(notes_of(lines)) fails BadNotes {
+          mistakes: [Mistake { line: some(number), .. }],
+        } and number == at + 1
+      }
+    }
+  }
+}
+
+test "capitals, spacing and curly apostrophes change no fact" (seed: u32) {
+  typed = notes_of(made_up(seed).lines)
+  retyped = typed.upper_ascii().replace(" ", " \u{a0}").replace("'", "’").replace("\n", "\t\r\n")
+  (book, other) = (notes.read_book(typed), notes.read_book(retyped))
+  expect other.years == book.years
+  expect other.clues.map(clue => (clue.page, clue.line, clue.fact))
+    == book.clues.map(clue => (clue.page, clue.line, clue.fact))
+}
