@@ -45,6 +45,16 @@ spec fn is_number(text: Str, size: Int, total: Int) -> Bool {
   parse_count(text) is some(number) and total == number * size
 }
 
+spec fn spells(text: Str, number: Int) -> Bool {
+  if number < 20 {
+    return number >= 0 and text == small_numbers[number] or (number == 1 and text is "a" | "an")
+  }
+
+  if number >= 100 { return false }
+  round = tens[number / 10 - 2]
+  if number % 10 == 0 { text == round } else { text == round + "-" + small_numbers[number % 10] }
+}
+
 pub spec fn says_span(text: Str, span: Span) -> Bool {
   Span { unit, least, most } = span
   if text == "the day" { return unit is :days and least == 1 and most == 1 }
@@ -139,6 +149,9 @@ const tens: [Str; 8] = [
 // Reads digits, or words up to ninety-nine.
 fn parse_count(text: Str) -> Count? {
   claim if text.parse_digits(10) is some(number) { result == Count.of(number) }
+
+  // A word such as "several" is never a number.
+  claim if result is some(number) { text.parse_digits(10) == number or spells(text, number) }
 
   if text.parse_digits(10) is some(number) { return Count.of(number) }
   if text is "a" | "an" { return 1 }

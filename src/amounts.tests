@@ -18,6 +18,11 @@ test "a vague or backward length of time isn't read" {
     is none
 }
 
+test "a vague word isn't a number" {
+  expect parse_count(each("several", "some", "many", "a couple of", "a dozen or so", "twenty-odd"))
+    is none
+}
+
 test "a span before something counts back from it" {
   expect parse_span("2 to 5 days")?.after() == :elapsed(:days, 2, 5)
   expect parse_span("2 to 5 days")?.before() == :elapsed(:days, -5, -2)

@@ -74,6 +74,13 @@ spec fn is_between(first: PartialDate, last: PartialDate, day: Day) -> Bool {
   }
 }
 
+spec fn PartialDate.accounts_for(self, word: Str) -> Bool {
+  word is "the" | "of"
+    or (@month is not none and parse_month(word) == @month)
+    or (@day is not none and parse_day(word) == @day)
+    or (@year is not none and parse_year(word) == @year)
+}
+
 // A date has some part, and no gap between its parts as "the 13th 1912" has.
 spec fn PartialDate.is_well_formed(self) -> Bool {
   if @month is some(month) { 1 <= month <= 12 } else { (@year is none) != (@day is none) }
@@ -110,6 +117,9 @@ fn parse_ends(text: Str) -> (PartialDate, PartialDate)? {
 }
 
 pub fn without_preposition(text: Str) -> Str {
+  // A word such as "around" is never dropped.
+  claim any dropped in ["", "on ", "in ", "at ", "during "] { text == dropped + result }
+
   (first, some(rest)) = text.cut(' ') else return text
   if first is "on" | "in" | "at" | "during" { rest } else { text }
 }
@@ -142,6 +152,10 @@ fn parse_date(text: Str) -> PartialDate? {
 }
 
 fn parse_date_in_words(text: Str) -> PartialDate? {
+  claim if result is some(date) {
+    every word in text.split(' ') { date.accounts_for(word) }
+  }
+
   claim if result is some(date) { date.is_well_formed() }
 
   var date = PartialDate {}

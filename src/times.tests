@@ -45,5 +45,6 @@ test "what's unclear isn't read" {
   expect parse_pattern(each("", "on", "the", "in 12", "19", "the 13th 1912", "june july")) is none
   expect parse_pattern(each("in summer", "before june", "june to july 1912", "1914 to 1910"))
     is none
+  expect parse_pattern(each("14 15 june", "june 1912 1913", "around june", "early june")) is none
   expect parse_pattern(each("1912-13-01", "32 june", "in 0000", "after 31 june 1912")) is none
 }
