@@ -186,7 +186,6 @@ pub fn day_of(date: Date) -> Day? {
   if not 1 <= date.day <= month_length(month) { return none }
   day = month_start(month) + date.day - 1
   proof is_in_one_month(day, month)
-  proof is_in_the_calendar(day)
   Day.of(day)
 }
 

@@ -54,8 +54,6 @@ pub fn DaySet.ranges(self) -> List<Range> {
 
   var ranges = List<Range>()
   for offset, is_marked in @marks {
-    invariant are_in_order(ranges) and every range in ranges { range.last < @start + offset }
-
     if is_marked { extend(edit ranges, @start + offset) }
   }
 

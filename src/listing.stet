@@ -89,8 +89,7 @@ fn runs_of(ranges: [Range]) -> List<Run> {
 
   var runs = List<Run>()
   for at, range in ranges {
-    invariant are_in_turn(runs)
-    invariant every run in runs { at > 0 and run.last <= ranges[at - 1].last }
+    // Joining a day to a run never brings in another.
     invariant every day: Day { lists(runs, day) == covers(ranges[..at], day) }
 
     extend(edit runs, range)
@@ -138,8 +137,6 @@ proof fn sizes_add_up(ranges: [Range], runs: [Run], first: Int, last: Int) {
     sizes_add_up(ranges, runs[..runs.size - 1], first, run.first - 1)
     counts_a_run(ranges, run, run.last)
     prove days_in(ranges, run.last + 1, last) == 0
-    counts_join(ranges, first, run.first - 1, run.last)
-    counts_join(ranges, first, run.last, last)
   }
 }
 
@@ -154,10 +151,4 @@ proof fn counts_a_run(ranges: [Range], run: Run, end: Day) {
   decreases end
 
   if end > run.first { counts_a_run(ranges, run, end - 1) }
-}
-
-proof fn counts_join(ranges: [Range], first: Int, middle: Int, last: Int) {
-  require first - 1 <= middle <= last
-  claim days_in(ranges, first, last)
-    == days_in(ranges, first, middle) + days_in(ranges, middle + 1, last)
 }

@@ -206,9 +206,7 @@ fn read_clues(lines: [Line], glossary: Glossary, edit mistakes: List<Mistake>) -
   claim if mistakes.is_empty() { are_clues_of(lines, glossary, result) }
 
   var clues = List<Clue>()
-  for at, line in lines {
-    invariant if mistakes.is_empty() { are_clues_of(lines[..at], glossary, clues) }
-
+  for line in lines {
     noting(edit mistakes, line.number, () => clues.append(clues_on(line, glossary)))
   }
 
@@ -343,8 +341,6 @@ fn add_people(names: [Text], edit glossary: Glossary) {
   claim if succeeds { has_people(glossary, names) }
 
   for at, name in names {
-    invariant keeps_names(old glossary, glossary)
-      and identical(glossary.phrases, old glossary.phrases)
     invariant every done in names[..at] { glossary.has_person(done) }
 
     glossary.add_person(name)

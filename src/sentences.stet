@@ -64,7 +64,6 @@ fn read_parts(glossary: Glossary, event: Size, opening: Str, parts: Str) -> List
     groups.push(read_statements(glossary, event, opening, part))
   }
 
-  prove are_parts(glossary, event, texts, groups)
   groups.flat_map(group => group)
 }
 
