@@ -4,6 +4,7 @@
 - **Do the book's years hold births too?** We assume not, since someone who is nineteen in the first chapter was born before it. They hold every scene, flashbacks included. Only clues limit a birth.
 - **Can "after" mean later on the same day?** We assume not. The editor writes "on or after" for that.
 - **Is "two years after" exact to the day?** We assume so, because anything looser would be a range that the editor didn't define.
+- **If "June" is defined, what's "15 June 1912"?** We assume the calendar's date. A defined word keeps its built-in meaning inside a longer date or a range with "to", and a defined number keeps it before a unit, as in "twenty days".
 - **Which calendar?** The Gregorian, for all of the years 1 to 9999. A book that gives Julian dates will get the wrong weekdays.
 
 ## Rules that must always hold
@@ -24,6 +25,9 @@
 - Every part of a sentence is about its subject, and counts as a clue of its own.
 - A year has three or four digits, so the year 79 is written 0079.
 - Names and phrases match whatever their case, with or without a leading "the". They can't have a comma, and each is listed or defined once.
-- A defined phrase takes the place of a built-in meaning, such as "a month", where it's the whole length of time, age or date. It can't be used inside a longer one, or in another definition.
+- A defined phrase takes the place of a built-in meaning, such as "a month", where it's the whole length of time, age or date. It's refused there if it was defined as another kind of thing. As a length of time or an age, it's also refused after "at least" or "at most", or before "years old". No phrase can be another phrase's range.
+- "June 14, 1912 to 1913" is refused, since it could be one range or two clues.
+- After "before" or "after", words that are both a date and a scene's name are the date.
+- A line is refused if it has a line break of another kind between its words, such as a lone CR, even if it's a comment.
 - A clash always gives the book's years, even if it would be a clash in any years. It has no clue to spare, but there may be a shorter one.
 - A birth that no clue limits is shown as running to the ends of the calendar, in the years 1 and 9999.

@@ -70,14 +70,31 @@ Numbers are exact: three weeks is 21 days, and two years is the anniversary. A v
     define summer: June to August
 
 ## What's proved, and what's only tested
-These are proved for every book, from the clues as they were read to the verdict that's then printed (`check`, in src/checker.stet):
+**Reading your notes** (`read_book` in src/notes.stet, with what the words mean in src/meanings.stet, src/amounts.stet and src/times.stet). These are proved of any notes that are accepted:
+- No line is skipped but a blank or a comment. Every part of every clue's line becomes a clue with that line's page and number, and there are no other clues.
+- A defined phrase means the range on its `define` line and nothing else, wherever it's a whole part, length of time or age. No phrase has a meaning unless your notes define it.
+- Any other length of time or age is exact numbers in a form from the table above. It has the unit, the limits ("at least", "at most", "to") and the side ("before", "after") that it says.
+- A date, a range of dates or a side of a date allows exactly the days that it says, given the year, month and day that were read. Every real date is found in the calendar.
+- A clue is about the scenes and births that it names.
+
+These proofs stop at the single words, which are only tested: the names of numbers, months and weekdays, the digits of a date, the two ends of a range of dates or of the book's years, and the headings. So are ignoring case and spacing, telling a comment from other lines, and joining a year to the date before its comma. If names with "is" or "after" in them let a sentence be read in two ways, the proof allows either. That good notes are accepted, and that each mistake is reported on its own line, is only tested.
+
+**Checking them** (`check` in src/checker.stet). These are proved for every book:
 - A date that satisfies all the clues is never eliminated.
 - Every date that's left is part of a whole timeline that satisfies all the clues.
 - A clash is reported exactly when no timeline satisfies them.
 - A clash's clues are your own, and are still a contradiction with only each other and the book's years. Without any one of them, the rest can all be true.
 
-The proofs rest on short definitions of the calendar and of what a clue means, in src/calendar.stet, src/patterns.stet and src/gaps.stet. Those are tested against the standard library's dates.
+**The report** (src/listing.stet, src/report.stet and src/main.stet). These are proved too:
+- Each event has its own paragraph, whose count is the number of days that are left.
+- Its days, ranges and weekly runs stand for exactly those days, in order and with none twice. A summary counts exactly the rest, and begins and ends on one of them. `--all` never sums up.
+- A clash has a line for each of its clues, and for no other.
+- Nothing is checked unless all of the notes were read. Apart from `--help`, an exit code of 0 or 1 is the verdict on them, and means that the report was printed.
 
-Reading your sentences is only tested, and that includes giving a vague phrase the range that you defined. So is printing the report. One test compares the whole way from notes to report with brute force. Indexes and arithmetic are checked as the program runs where they aren't proved, and it isn't proved that a run ends.
+The wording is only tested: how a date, a count or a quoted clue is spelled out, and how the lines are put together.
+
+All of the proofs rest on short definitions of the calendar and of what a clue means, in src/calendar.stet, src/patterns.stet and src/gaps.stet. Those are tested against the standard library's dates. Indexes and arithmetic are checked as the program runs where they aren't proved, and it isn't proved that a run ends.
+
+Two tests compare the whole way from notes to report with brute force. One of them, in src/stories.tests, makes up over a thousand books of two scenes and a birth, with different years, dates, numbers, phrases and pages. Another test reads reports of any days back into dates.
 
 A hundred scenes in ten years take a fraction of a second. The slow case is many linked scenes that can slide over many years: 300 of them with weekdays, loose in a century, took 17 seconds, and 1,000 took over a minute. Narrower years make it quicker.
