@@ -91,9 +91,9 @@ These proofs stop at the single words, which are only tested: the names of numbe
 - A clash has a line for each of its clues, and for no other.
 - Nothing is checked unless all of the notes were read. Apart from `--help`, an exit code of 0 or 1 is the verdict on them, and means that the report was printed.
 
-The wording is only tested: how a date, a count or a quoted clue is spelled out, and how the lines are put together.
+The wording is only tested: how a run of days, the ends of a summary or a quoted clue with its page are spelled out, and how the lines are put together.
 
-All of the proofs rest on short definitions of the calendar and of what a clue means, in src/calendar.stet, src/patterns.stet and src/gaps.stet. Those are tested against the standard library's dates. Indexes and arithmetic are checked as the program runs where they aren't proved, and it isn't proved that a run ends.
+All of the proofs rest on short definitions of the calendar and of what a clue means, in src/calendar.stet, src/patterns.stet and src/gaps.stet. Those are tested against the standard library's dates. Indexes and arithmetic are checked as the program runs where they aren't proved, and it isn't proved that a run ends. A few claims about reading and the report assume that the code they call comes to an end too.
 
 Two tests compare the whole way from notes to report with brute force. One of them, in src/stories.tests, makes up over a thousand books of two scenes and a birth, with different years, dates, numbers, phrases and pages. Another test reads reports of any days back into dates.
 

@@ -29,6 +29,10 @@ fn main() -> u8 {
     any notes.read_book(_) returned read { read == book }
   }
 
+  claim before report.write(_, _, lists_all) {
+    any cli.read<Options>(_, _, _, _, _) returned given { given.all == lists_all }
+  }
+
   // Apart from --help, an exit code of 0 or 1 is that book's verdict, and its report was printed.
   claim result == 2 or cli.read<Options> failed _ or any checker.check(book) returned verdict {
     result == (if verdict is :clash(_) { 1 } else { 0 })

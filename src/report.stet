@@ -81,6 +81,12 @@ fn paragraph(name: Str, listing: Listing) -> List<Text> {
   claim result.size == 1 + listing.runs.size + if listing.rest is none { 0 } else { 1 }
   claim every at, run in listing.runs { result[1 + at] == "  " + run_text(run) }
 
+  // The heading and the summary each give their own count.
+  claim (name + ": " + decimal_with_commas(listing.count) + " ").is_prefix_of(result[0])
+  claim if listing.rest is some(rest) {
+    ("  and " + decimal_with_commas(rest.count) + " ").is_prefix_of(result[result.size - 1])
+  }
+
   var lines: List<Text> = ["{name}: {listing.count.with_noun("possible day")}"]
   for run in listing.runs { lines.push("  {run_text(run)}") }
   if listing.rest is some(rest) {
