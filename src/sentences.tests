@@ -119,6 +119,10 @@ test "a part can still begin with a number that isn't the year of a date before 
   expect facts_in("the fire is {parts}").size == 2
 }
 
+test "a list of weekdays isn't cut into clues at its commas" {
+  expect refusal("the fire is on a Friday, Saturday or Sunday").contains("can be read in two ways")
+}
+
 test "a name may have keywords in it" {
   expect facts_in("the night before Ada is found is 2 days after the fire")
     == [:follows(night, fire, :elapsed(:days, 2, 2))]
