@@ -1,0 +1,44 @@
+// Tries notes that could be taken to say something that the editor didn't mean. Each has to be
+// read as she meant it, or be refused.
+
+import ./book { Book }
+import ./checker
+import ./notes
+
+fn read(lines: [Str]) -> Book? {
+  notes.read_book("years: 1912 to 1916\n{lines.join("\n")}") catch _ { return none }
+}
+
+// Some things that a scene could be, and the words that go around one or a list of them.
+data Choices { opening: Text, items: List<Text>, closing: Text = "" }
+
+fn choices() -> List<Choices> {
+  [
+    Choices { opening: "on", items: ["a Monday", "Tuesday", "a Friday", "the weekend"] },
+    Choices { opening: "on", items: ["Monday", "Tuesday", "Sunday"], closing: " in June" },
+    Choices { opening: "on", items: ["Friday the 13th", "Monday", "Sunday"] },
+    Choices { opening: "on", items: ["the 1st", "the 2nd", "3 May", "June 4"] },
+    Choices { opening: "in", items: ["May", "June", "1912", "1913"] },
+    Choices { opening: "when Ada is", items: ["19", "twenty", "101"] },
+    Choices { opening: "", items: ["2", "three", "100"], closing: " days after the ball" },
+  ]
+}
+
+test "a list of choices never clashes with one of them, however it's punctuated" {
+  Choices { opening, items, closing } = choices()[each(0..7)]
+  listed = List.filled_by(3, _ => items[each(0..items.size)])
+  for (first, second) in [(" or", " or"), (",", " or"), (",", ", or"), (" or", ", or")] {
+    list = "{listed[0]}{first} {listed[1]}{second} {listed[2]}"
+    for item in listed {
+      book = read([
+        "scenes: the fire, the ball",
+        "person: Ada",
+        "define the weekend: Saturday or Sunday",
+        "p. 1: the fire is {opening} {list}{closing}",
+        "p. 2: the fire is {opening} {item}{closing}",
+        "p. 3: Ada is at most 200 at the ball",
+      ]) else continue
+      expect checker.check(book) is :dates(_)
+    }
+  }
+}
