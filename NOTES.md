@@ -27,6 +27,7 @@
 - Names and phrases match whatever their case, with or without a leading "the". They can't have a comma, and each is listed or defined once.
 - A defined phrase takes the place of a built-in meaning, such as "a month", where it's the whole length of time, age or date. It's refused there if it was defined as another kind of thing. As a length of time or an age, it's also refused after "at least" or "at most", or before "years old". No phrase can be another phrase's range.
 - "June 14, 1912 to 1913" is refused, since it could be one range or two clues.
+- "On a Friday, Saturday or Sunday" is refused likewise. A list of weekdays has "or" between all of its days.
 - After "before" or "after", words that are both a date and a scene's name are the date.
 - A line is refused if it has a line break of another kind between its words, such as a lone CR, even if it's a comment.
 - A clash always gives the book's years, even if it would be a clash in any years. It has no clue to spare, but there may be a shorter one.

@@ -64,7 +64,24 @@ fn read_parts(glossary: Glossary, event: Size, opening: Str, parts: Str) -> List
     groups.push(read_statements(glossary, event, opening, part))
   }
 
+  for at in 1..texts.size { refuse_split_weekdays(groups[at - 1], texts[at], groups[at]) }
+
   groups.flat_map(group => group)
+}
+
+// "On a Friday, Saturday or Sunday" could be three days to choose from, or two clues that clash.
+fn refuse_split_weekdays(previous: [Statement], part: Str, statements: [Statement]) {
+  words = plain(part)
+  ends_a_list = words.contains(" or ") and times.without_preposition(words) == words
+  if ends_a_list and gives_weekdays(previous) and gives_weekdays(statements) {
+    refuse(
+      "the comma before \"{part}\" can be read in two ways. For one list, put \"or\" between all of its days. For two clues, put \"on\" after the comma"
+    )
+  }
+}
+
+fn gives_weekdays(statements: [Statement]) -> Bool {
+  statements.any(each => each.fact is :falls(_, :weekdays(_)))
 }
 
 fn read_statements(glossary: Glossary, event: Size, opening: Str, part: Str) -> List<Statement> {

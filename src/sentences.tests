@@ -121,6 +121,10 @@ test "a part can still begin with a number that isn't the year of a date before 
 
 test "a list of weekdays isn't cut into clues at its commas" {
   expect refusal("the fire is on a Friday, Saturday or Sunday").contains("can be read in two ways")
+  expect facts_in("the fire is on a Friday or Saturday or Sunday")
+    == [:falls(fire, :weekdays([:friday, :saturday, :sunday]))]
+  expect facts_in("the fire is {each("on a Friday, on a", "in June,")} Saturday or Sunday").size
+    == 2
 }
 
 test "a name may have keywords in it" {
