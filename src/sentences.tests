@@ -108,6 +108,10 @@ test "a range isn't cut in two at the comma in its first date" {
   expect refusal("the fire is {opening}, 1912 to June 20, 1912").contains("can be read in two ways")
 }
 
+test "a range that starts on a date that never was isn't cut in two either" {
+  expect refusal("the fire is February 29, 1913 to June 1916").contains("can be read in two ways")
+}
+
 test "a part can still begin with a number that isn't the year of a date before it" {
   parts = each(
     "on a Saturday, 1910 to 1912",
