@@ -3,6 +3,7 @@
 
 import ./book { Book }
 import ./checker
+import ./facts { Fact }
 import ./notes
 
 fn read(lines: [Str]) -> Book? {
@@ -40,5 +41,27 @@ test "a list of choices never clashes with one of them, however it's punctuated"
       ]) else continue
       expect checker.check(book) is :dates(_)
     }
+  }
+}
+
+fn facts_in(lines: [Str]) -> List<Fact>? {
+  read(lines).map(book => book.clues.map(clue => clue.fact))
+}
+
+test "a comma before a year never changes what a date or a range says" {
+  dates = [
+    "June 14, 1912", "1 May, 1916", "June, 1913", "February 29, 1913", "June 31, 1912", "1914",
+  ]
+  (first, last) = (dates[each(0..6)], dates[each(0..6)])
+  for words in [
+    "on {first}",
+    "after {first}",
+    "{first} to {last}",
+    "on Friday {first} to {last}",
+    "from {first} to {last}",
+    "between {first} and {last}",
+  ] {
+    facts = facts_in(["scene: the fire", "p. 1: the fire is {words}"]) else continue
+    expect facts_in(["scene: the fire", "p. 1: the fire is {words.replace(",", "")}"]) == facts
   }
 }
