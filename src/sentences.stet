@@ -141,9 +141,9 @@ fn refuse_split_date(previous: Str, part: Str) {
   words = previous.words().list()
   for at in 0..words.size {
     start = words[at..].join(" ")
-    if times.parse_pattern(plain("{start} {part}")) is some(:period(_, _)) {
+    if times.looks_like_dates(plain("{start} {part}")) {
       refuse(
-        "\"{start}, {part}\" can be read in two ways. Leave out the comma, or put \"from\" after it"
+        "\"{start}, {part}\" can be read in two ways. For one range, leave out the comma. For two clues, put \"from\" after it"
       )
     }
   }

@@ -106,6 +106,11 @@ pub fn parse_pattern(text: Str) -> Pattern? {
   between(first, last)
 }
 
+// Whether `text` is written as a date or a range, even one that's backward or never was.
+pub fn looks_like_dates(text: Str) -> Bool {
+  parse_date(text) is not none or parse_ends(text) is not none
+}
+
 fn parse_ends(text: Str) -> (PartialDate, PartialDate)? {
   (first, last) = if text.strip_prefix("between ") is some(ends) {
     ends.cut_text(" and ")
