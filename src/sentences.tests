@@ -145,6 +145,14 @@ test "a scene's name may begin with a person's" {
     == [:falls(4, :weekdays([:monday]))]
 }
 
+test "a scene isn't taken for a date, nor a date for a scene" {
+  var glossary = sample()
+  glossary.add_scene("the march")
+  glossary.add_scene("the 1913 march")
+  part = each("during the march", "after the 1913 march", "before March")
+  expect read_sentence(glossary, "the fire is {part}") fails Unreadable { .. }
+}
+
 test "a phrase means what the editor defined, even if it has a meaning already" {
   expect facts_in("the wedding is a few weeks after the fire") == wedding_from_fire(14, 35)
   expect facts_in("the wedding is a month before the fire") == wedding_from_fire(-31, -28)
