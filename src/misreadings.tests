@@ -65,3 +65,41 @@ test "a comma before a year never changes what a date or a range says" {
     expect facts_in(["scene: the fire", "p. 1: the fire is {words.replace(",", "")}"]) == facts
   }
 }
+
+// Every place in a sentence where a date or a scene could be written, marked by a star.
+const places: [Str; 14] = [
+  "the fire is *",
+  "the fire is on *",
+  "the fire is during *",
+  "the fire is on a Monday at *",
+  "the fire is after *",
+  "the fire is on or before *",
+  "the fire is a week before *",
+  "the fire is on the same day as *",
+  "the fire is from * to December",
+  "the fire is between 1912 and *",
+  "the fire is in May, and *",
+  "Ada was born before *",
+  "Ada is 19 in *",
+  "* is on 5 May",
+]
+
+fn facts_with_scene(name: Str, sentence: Str) -> List<Fact>? {
+  facts_in(["person: Ada", "scenes: the fire, {name}", "p. 1: {sentence}"])
+}
+
+test "a clue about a scene says the same whatever the scene is called" {
+  name = each("the march", "the 1913 march", "the 13th", "May", "Sunday", "1914", "4 July 1912")
+  for place in places {
+    facts = facts_with_scene(name, place.replace("*", name)) else continue
+    expect facts_with_scene("the ball", place.replace("*", "the ball")) == facts
+  }
+}
+
+test "a date is never taken for a scene that's called \"the\" and that date" {
+  date = each("March", "1913 March", "Sunday", "1914", "4th of July")
+  for place in places {
+    facts = facts_with_scene("the {date}", place.replace("*", date)) else continue
+    expect facts_with_scene("the ball", place.replace("*", date)) == facts
+  }
+}
