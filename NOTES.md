@@ -28,7 +28,7 @@
 - A defined phrase takes the place of a built-in meaning, such as "a month", where it's the whole length of time, age or date. It's refused there if it was defined as another kind of thing. As a length of time or an age, it's also refused after "at least" or "at most", or before "years old". No phrase can be another phrase's range.
 - "June 14, 1912 to 1913" is refused, since it could be one range or two clues.
 - "On a Friday, Saturday or Sunday" is refused likewise. A list of weekdays has "or" between all of its days.
-- After "before" or "after", words that are both a date and a scene's name are the date.
+- Where a date could go, words that are also another scene's name are refused, as in "during the march". A name that reads as a date has to be written as it was listed, with or without "the", so "March" is never "the march".
 - A line is refused if it has a line break of another kind between its words, such as a lone CR, even if it's a comment.
 - A clash always gives the book's years, even if it would be a clash in any years. It has no clue to spare, but there may be a shorter one.
 - A birth that no clue limits is shown as running to the ends of the calendar, in the years 1 and 9999.

@@ -45,6 +45,11 @@ pub fn plain(text: Str) -> Text {
 
 pub fn key(name: Str) -> Text { plain(name).trim_prefix("the ") }
 
+// A name keeps its "the" if it would be a date without it, so that "March" isn't "the march".
+fn name_key(name: Str) -> Text {
+  if times.parse_pattern(key(name)) is none { key(name) } else { plain(name) }
+}
+
 // Returns what's left of "at least a month", "twenty years old" or "in June" without the words
 // around it. If that's a defined phrase, the editor can't have meant its built-in meaning.
 pub fn core_of(text: Str) -> Text {
@@ -107,9 +112,9 @@ pub spec fn keeps_names(before: Glossary, after: Glossary) -> Bool {
 }
 
 fn Glossary.add_name(edit self, name: Str, meaning: Name) {
-  if key(name).is_empty() { fail Unreadable { reason: "a name is missing" } }
-  if @names.has(key(name)) { fail Unreadable { reason: "\"{name}\" is already listed" } }
-  @names[key(name)] = meaning
+  if name_key(name).is_empty() { fail Unreadable { reason: "a name is missing" } }
+  if @names.has(name_key(name)) { fail Unreadable { reason: "\"{name}\" is already listed" } }
+  @names[name_key(name)] = meaning
 }
 
 pub fn Glossary.define(edit self, phrase: Str, range: Str) {
@@ -158,11 +163,11 @@ fn parse_meaning(text: Str) -> Meaning? {
 
 // Finds a scene, or a birth by a name such as "Ada's birth".
 pub fn Glossary.event(self, name: Str) -> Size? {
-  if @names.get(key(name)) is some(:event(event)) { event } else { none }
+  if @names.get(name_key(name)) is some(:event(event)) { event } else { none }
 }
 
 pub fn Glossary.birth_of(self, person: Str) -> Size? {
-  if @names.get(key(person)) is some(:person(birth)) { birth } else { none }
+  if @names.get(name_key(person)) is some(:person(birth)) { birth } else { none }
 }
 
 pub fn Glossary.phrase(self, text: Str) -> Phrase? { @phrases.get(key(text)) }

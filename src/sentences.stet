@@ -7,7 +7,7 @@ import ./amounts { Span }
 import ./calendar { Day }
 import ./facts { Fact }
 import ./gaps { Gap }
-import ./glossary { Glossary, Meaning, Phrase, Unreadable, core_of, plain }
+import ./glossary { Glossary, Meaning, Phrase, Unreadable, core_of, key, plain }
 import ./patterns { Pattern }
 import ./times { Side }
 
@@ -93,6 +93,8 @@ fn read_statements(glossary: Glossary, event: Size, opening: Str, part: Str) -> 
 
   if read_weekday_and_date(glossary, part) is some(halves) {
     [(start, weekday), (end, date)] = halves
+    refuse_scene_as_date(glossary, event, start)
+    refuse_scene_as_date(glossary, event, end)
     return [
       statement("{opening} {start}", falls(event, weekday)),
       statement("{opening} {end}", falls(event, date)),
@@ -184,7 +186,10 @@ fn read_part(glossary: Glossary, event: Size, part: Str) -> Reading<Fact> {
     gives_time(glossary, event, part, result.value)
   }
 
-  if read_pattern(glossary, part) is some(pattern) { return falls(event, pattern) }
+  if read_pattern(glossary, part) is some(pattern) {
+    refuse_scene_as_date(glossary, event, part)
+    return falls(event, pattern)
+  }
 
   text = plain(part)
   if text.strip_prefix("on the same day as ") is some(name) {
@@ -307,6 +312,20 @@ fn refuse(reason: Str) -> never { fail Unreadable { reason } }
 fn refuse_if_defined(glossary: Glossary, text: Str, kind: Str) {
   found = glossary.phrase(text) else glossary.phrase(core_of(text)) else return
   refuse("can't read \"{text}\" as {kind}, since you defined \"{found.definition}\"")
+}
+
+// "During the march" could be a month or a scene. A scene can be dated by its own name, though, as
+// in "4 July is on 4 July".
+fn refuse_scene_as_date(glossary: Glossary, subject: Size, text: Str) {
+  if phrase_for_part(glossary, text) is not none { return }
+  for date in times.dates_in(plain(text)) {
+    scene = glossary.event(date) else glossary.event(key(date)) else continue
+    if scene != subject {
+      refuse(
+        "\"{date}\" is both a date and a listed scene. Rename the scene, or write the date another way"
+      )
+    }
+  }
 }
 
 fn refuse_undefined(text: Str, kind: Str) -> never {

@@ -153,6 +153,28 @@ test "a scene isn't taken for a date, nor a date for a scene" {
   expect read_sentence(glossary, "the fire is {part}") fails Unreadable { .. }
 }
 
+test "a scene that's named like a date can still be used where that's clear" {
+  var glossary = sample()
+  for name in ["the march", "4 July", "Christmas"] { glossary.add_scene(name) }
+  (sentence, like) = each(
+    ("the fire is in March", "the fire is in March"),
+    ("the fire is on July 4", "the fire is on 4 July"),
+    ("the fire is at Christmas", "the fire is on 25 December"),
+  )
+
+  expect read_sentence(glossary, sentence).map(each => each.fact) == facts_in(like)
+  expect read_sentence(glossary, "4 July is on 4 July, after the march").map(each => each.fact) == [
+    :falls(5, times.parse_pattern("4 july") else panic("it's a date")),
+    :follows(5, 4, :elapsed(:days, 1, none)),
+  ]
+}
+
+test "a scene isn't taken for a date when \"the\" is put before its name" {
+  var glossary = sample()
+  glossary.add_scene("march")
+  expect read_sentence(glossary, "the fire is during the march") fails Unreadable { .. }
+}
+
 test "a phrase means what the editor defined, even if it has a meaning already" {
   expect facts_in("the wedding is a few weeks after the fire") == wedding_from_fire(14, 35)
   expect facts_in("the wedding is a month before the fire") == wedding_from_fire(-31, -28)

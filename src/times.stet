@@ -111,14 +111,27 @@ pub fn looks_like_dates(text: Str) -> Bool {
   parse_date(text) is not none or parse_ends(text) is not none
 }
 
+// Returns the words that `parse_pattern` takes for a date, or for each end of a range.
+pub fn dates_in(text: Str) -> List<Text> {
+  for side in Side.all {
+    if text.strip_prefix(side.words) is some(rest) { return [rest] }
+  }
+
+  bare = without_preposition(text)
+  if cut_ends(bare) is (first, some(last)) { [bare, first, last] } else { [bare] }
+}
+
 fn parse_ends(text: Str) -> (PartialDate, PartialDate)? {
-  (first, last) = if text.strip_prefix("between ") is some(ends) {
+  (first, last) = cut_ends(text)
+  (try parse_date(first), try parse_date(try last))
+}
+
+fn cut_ends(text: Str) -> (Str, Str?) {
+  if text.strip_prefix("between ") is some(ends) {
     ends.cut_text(" and ")
   } else {
     text.trim_prefix("from ").cut_text(" to ")
   }
-
-  (try parse_date(first), try parse_date(try last))
 }
 
 pub fn without_preposition(text: Str) -> Str {
