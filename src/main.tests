@@ -56,6 +56,19 @@ test "checks nothing while the notes have mistakes" with scenarios {
   })
 }
 
+test "a birth before the year 1 is neither a clash nor a reason to rule out dates" with scenarios {
+  years = each("0033", "0030 to 0060")
+  input = "years: {years}\nscene: the trial\nperson: Pilate\np. 1: Pilate is 45 at the trial"
+  stderr = """
+    timeline: these clues reach back to a birth before the year 1, where the calendar begins
+    timeline: it repeats every 400 years, so add 400, or a multiple of it, to all of your years
+
+    """
+  with_tool(() => {
+    expect run_command("-", input: input) == CommandResult { exit_code: 2, stderr }
+  })
+}
+
 test "--all lists every range" with scenarios {
   input = "years: 1912\nscene: the fire\np. 1: the fire is on the 13th"
   with_tool(() => {
