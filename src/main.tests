@@ -1,4 +1,7 @@
+import random
 import server/scenarios { CommandResult, run_command }
+import ./author { one_of }
+import ./reader
 
 const example: [u8] = embed "../examples/ada.txt"
 
@@ -87,5 +90,46 @@ test "a file that can't be read, or a wrong command line, exits with 2" with sce
     }
 
     expect run_command("").exit_code == 2 and run_command("--nope ada.txt").exit_code == 2
+  })
+}
+
+// Writes a book that's set `start` years into the calendar, with ages that may not fit before it.
+fn family(start: Int, seed: Int) -> Text {
+  var rng = random.new(seed)
+  first = start + 1 + rng.below(80)
+  (age, older) = (rng.below(50), rng.below(50))
+  year = (start + 1 + rng.below(20)).zero_pad(4)
+  [
+    "years: {first.zero_pad(4)} to {(first + rng.below(3)).zero_pad(4)}",
+    "scene: the trial",
+    "people: Ada, Bob",
+    "p. 1: Ada is {one_of(edit rng, ["{age}", "{age} to 50", "at most {age}"])} at the trial",
+    "p. 2: Bob is {one_of(edit rng, ["{older}", "{older} to 50"])} at Ada's birth",
+    "p. 3: Bob was born {one_of(edit rng, ["on a Monday", "before {year}", "in {year}", "in May"])}",
+  ].join("\n")
+}
+
+// The days of a report without their years, which repeat every 400.
+fn days_in(printed: Str) -> List<List<(Int, Int, Int)>> {
+  reader.read_paragraphs(printed).map(paragraph => {
+    paragraph.days.map(date => (date.year % 400, date.month, date.day))
+  })
+}
+
+test "a book in the first century is refused, or gets its answer from 2,000 years on"
+    with scenarios {
+  with_tool(() => {
+    var outcomes = Set<(Int, Int)>()
+    for seed in 0..150 {
+      early = run_command("--all -", input: family(0, seed))
+      late = run_command("--all -", input: family(2000, seed))
+      outcomes.add((early.exit_code, late.exit_code))
+      if early.exit_code == 2 { continue }
+      expect early.exit_code == late.exit_code
+      if late.exit_code == 0 { expect days_in(early.stdout) == days_in(late.stdout) }
+    }
+
+    expect outcomes.has((0, 0)) and outcomes.has((1, 1)) and outcomes.has((2, 0))
+    expect not outcomes.has((2, 2))
   })
 }
