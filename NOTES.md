@@ -6,6 +6,7 @@
 - **Is "two years after" exact to the day?** We assume so, because anything looser would be a range that the editor didn't define.
 - **If "June" is defined, what's "15 June 1912"?** We assume the calendar's date. A defined word keeps its built-in meaning inside a longer date or a range with "to", and a defined number keeps it before a unit, as in "twenty days".
 - **Which calendar?** The Gregorian, for all of the years 1 to 9999. A book that gives Julian dates will get the wrong weekdays.
+- **Should the calendar go back before the year 1?** We assume not, and refuse notes whose answer depends on such a birth, as with someone who is 45 in the year 33. A birth over 9,000 years before the book, or after 9999, can still be ruled out or reported as a clash, against rules 1 and 2.
 
 ## Rules that must always hold
 1. A date that fits all of my clues is never ruled out.

@@ -3,6 +3,7 @@ import io
 import ./checker
 import ./notes { BadNotes }
 import ./report
+import ./year_one
 
 // Checks a manuscript's weekdays, ages and elapsed times against the calendar. Prints the dates
 // that are still possible, or some clues that cannot all be true. NOTES is a file like this one,
@@ -53,6 +54,16 @@ fn main() -> u8 {
   }
 
   verdict = checker.check(book)
+  if year_one.cuts_short(book, verdict) {
+    io.print_error(
+      "timeline: these clues reach back to a birth before the year 1, where the calendar begins"
+    )
+    return io.report(
+      2,
+      "timeline: it repeats every 400 years, so add 400, or a multiple of it, to all of your years",
+    )
+  }
+
   io.write_stdout(report.write(book, verdict, options.all)) catch e {
     return io.report(2, "timeline: the report is incomplete: {e}")
   }

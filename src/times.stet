@@ -17,6 +17,9 @@ pub table Side | words: Str      | is_later: Bool | least_days: Int {
 
 const no_day = Pattern.period(1, 0)
 
+// Where "before 1914" begins. It's long before the year 1, since "from 0001" says something else.
+const long_ago = -calendar.last_day
+
 // ---- What the words mean
 
 pub spec fn says_pattern(text: Str, pattern: Pattern) -> Bool {
@@ -248,8 +251,8 @@ fn one_side_of(date: PartialDate, side: Side) -> Pattern? {
   match side {
     :on_or_after => :period(first, calendar.last_day)
     :after => :period(last + 1, calendar.last_day)
-    :on_or_before => :period(0, last)
-    :before => :period(0, first - 1)
+    :on_or_before => :period(long_ago, last)
+    :before => :period(long_ago, first - 1)
   }
 }
 

@@ -30,9 +30,9 @@ test "a range includes both of its ends" {
 }
 
 test "before and after leave out the whole of what they name" {
-  expect parse_pattern("before june 1912") == period("0001-01-01", "1912-05-31")
+  expect parse_pattern("before june 1912") == :period(long_ago, day("1912-05-31"))
   expect parse_pattern("after june 1912") == period("1912-07-01", "9999-12-31")
-  expect parse_pattern("on or before june 1912") == period("0001-01-01", "1912-06-30")
+  expect parse_pattern("on or before june 1912") == :period(long_ago, day("1912-06-30"))
   expect parse_pattern("on or after june 1912") == period("1912-06-01", "9999-12-31")
 }
 
