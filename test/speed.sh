@@ -15,3 +15,15 @@ check_saga() {
 }
 
 check_saga "on a Monday" 4,218
+check_saga "on a Saturday or Sunday" 9,436
+check_saga "on the 1st" 201
+check_saga "in June" 2,001
+
+# A family tree that no clue ties to a scene can slide over the whole calendar.
+awk 'BEGIN {
+  print "years: 1912"
+  for (n = 1; n <= 30; n++) print "person: Ada " n "\np. 1: Ada " n " was born on a Friday"
+  for (n = 2; n <= 30; n++) print "p. 2: Ada " n " was born when Ada " int(n / 2) " is 20 to 40"
+}' > family.txt
+timeout 90 "$PROGRAM" family.txt > out
+[ "$(grep -c '^  Fridays from ' out)" = 30 ]
