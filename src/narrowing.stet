@@ -70,9 +70,28 @@ fn sweep(network: Network, earliest: [Day], event: Size, edit found: List<DaySet
       found[other].add(days[other])
     }
 
-    days[event] = found[event].first_missing(days[event]) else return
+    days[event] = first_untried(network, event, found[event], days[event]) else return
     unchecked.add(event)
     if not network.settle(edit days, edit unchecked, edit moved) { return }
+  }
+}
+
+// Passes over the days that are already found, and those that the event's own patterns rule out.
+// Otherwise a scene on a Monday would move all of the others once a week, and find nothing new.
+fn first_untried(network: Network, event: Size, found: DaySet, from: Day) -> Day? {
+  proved require event < network.event_count()
+  claim if result is some(day) { day >= from }
+  claim every timeline: List<Day> {
+    if network.allows(timeline) and timeline[event] >= from and not found.has(timeline[event]) {
+      result is some(day) and timeline[event] >= day
+    }
+  }
+
+  var day = from
+  loop {
+    missing = try found.first_missing(day)
+    day = try network.next_to_try(event, missing)
+    if day == missing { return day }
   }
 }
 

@@ -65,6 +65,26 @@ pub fn Network.earliest_timeline(self) -> List<Day>? {
   if @settle(edit days, edit unchecked, edit moved) { days } else { none }
 }
 
+// Returns `from` if it suits each fact that's about `event` alone, or else a later day to try.
+// Returns none if no later day does.
+pub fn Network.next_to_try(self, event: Size, from: Day) -> Day? {
+  claim if result is some(day) { day >= from }
+  claim every timeline: List<Day> {
+    if @allows(timeline) and timeline[event] >= from {
+      result is some(day) and timeline[event] >= day
+    }
+  }
+
+  for at in @watchers[event] {
+    if @facts[at] is :falls(subject, pattern) and subject == event {
+      day = try pattern.first_from(from)
+      if day > from { return day }
+    }
+  }
+
+  from
+}
+
 // Postpones events until every fact holds, and adds them to `moved`. Returns false if that can't
 // be done.
 pub fn Network.settle(
