@@ -4,9 +4,10 @@
 - **Do the book's years hold births too?** We assume not, since someone who is nineteen in the first chapter was born before it. They hold every scene, flashbacks included. Only clues limit a birth.
 - **Can "after" mean later on the same day?** We assume not. The editor writes "on or after" for that.
 - **Is "two years after" exact to the day?** We assume so, because anything looser would be a range that the editor didn't define.
-- **If "June" is defined, what's "15 June 1912"?** We assume the calendar's date. A defined word keeps its built-in meaning inside a longer date or a range with "to", and a defined number keeps it before a unit, as in "twenty days".
+- **If "June" is defined, what's "15 June 1912"?** We assume the calendar's date. A defined word keeps its built-in meaning inside a longer date or a range with "to", and a defined number keeps it before a unit, as in "twenty days". So with "June" defined, "in June" is the definition, but "in June, 1912" is the calendar's June, with no warning. The same goes for a defined "Sunday" in "on a Sunday", and "twenty" in "twenty year old". The alternative is to refuse them all.
 - **Which calendar?** The Gregorian, for all of the years 1 to 9999. A book that gives Julian dates will get the wrong weekdays.
-- **Should the calendar go back before the year 1?** We assume not, and refuse notes whose answer depends on such a birth, as with someone who is 45 in the year 33. A birth over 9,000 years before the book, or after 9999, can still be ruled out or reported as a clash, against rules 1 and 2.
+- **Should the calendar go back before the year 1?** We assume not, and refuse notes whose answer depends on such a birth, as with someone who is 45 in the year 33. That's found by moving the book on to about the year 9999, so it's missed for a birth over 9,000 years before the book, and may be if another birth comes after the book. Such a birth, or one after 9999, is ruled out or reported as a clash, against rules 1 and 2.
+- **Whose weekday is it in "Friday 14 June to 20 June"?** We assume the scene's, as in "on a Friday from June to August", so that leaves only Fridays. The editor may have meant only that the 14th was one.
 
 ## Rules that must always hold
 1. A date that fits all of my clues is never ruled out.
@@ -27,7 +28,7 @@
 - A year has three or four digits, so the year 79 is written 0079.
 - Names and phrases match whatever their case, with or without a leading "the". They can't have a comma, and each is listed or defined once.
 - A defined phrase takes the place of a built-in meaning, such as "a month", where it's the whole length of time, age or date. It's refused there if it was defined as another kind of thing. As a length of time or an age, it's also refused after "at least" or "at most", or before "years old". No phrase can be another phrase's range.
-- "June 14, 1912 to 1913" is refused, since it could be one range or two clues.
+- "June 14, 1912 to 1913" is refused, since it could be one range or two clues. So is any range with a comma before its first year, even after "from" or "between", and a comma in a definition's date.
 - "On a Friday, Saturday or Sunday" is refused likewise. A list of weekdays has "or" between all of its days.
 - Where a date could go, words that are also another scene's name are refused, as in "during the march". A name that reads as a date has to be written as it was listed, with or without "the", so "March" is never "the march".
 - A line is refused if it has a line break of another kind between its words, such as a lone CR, even if it's a comment.

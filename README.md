@@ -45,7 +45,7 @@ One more clue makes a clash. Here `-` reads the notes from standard input:
 It shows one clash at a time, so mend that and run it again. A long list of dates is summed up after its first eight lines, unless you add `--all`. The exit code is 0 if the clues fit, 1 if they clash, and 2 if they couldn't be checked.
 
 ## Writing clues
-List every scene and person, so that a misspelled name is caught. Lines can come in any order, and one that starts with `#` is a comment. The book's years have to hold every scene, flashbacks included, but not the births.
+List every scene and person, so that a misspelled name is caught. Lines can come in any order, and one that starts with `#` is a comment. The book's years have to hold every scene, flashbacks included, but not the births. The calendar runs from the year 1 to 9999, so notes are refused if their answer depends on an earlier birth.
 
 A clue is a page and a sentence, which has one of three forms. "Was" will do for "is".
 
@@ -77,13 +77,15 @@ Numbers are exact: three weeks is 21 days, and two years is the anniversary. A v
 - A date, a range of dates or a side of a date allows exactly the days that it says, given the year, month and day that were read. Every real date is found in the calendar.
 - A clue is about the scenes and births that it names.
 
-These proofs stop at the single words, which are only tested: the names of numbers, months and weekdays, the digits of a date, the two ends of a range of dates or of the book's years, and the headings. So are ignoring case and spacing, telling a comment from other lines, and joining a year to the date before its comma. If names with "is" or "after" in them let a sentence be read in two ways, the proof allows either. That good notes are accepted, and that each mistake is reported on its own line, is only tested.
+These proofs stop at the single words, which are only tested: the names of numbers, months and weekdays, the digits of a date, the two ends of a range of dates or of the book's years, and the headings. So are ignoring case and spacing, telling a comment from other lines, and deciding which commas divide a sentence into parts. If a name has "is" or "after" in it, or reads as a date, a sentence may have two readings, and the proof allows either. That a scene is never taken for a date is only tested. That good notes are accepted, and that each mistake is reported on its own line, is only tested.
 
-**Checking them** (`check` in src/checker.stet). These are proved for every book:
+**Checking them** (`check` in src/checker.stet). These are proved for every book, of timelines in the years 1 to 9999:
 - A date that satisfies all the clues is never eliminated.
 - Every date that's left is part of a whole timeline that satisfies all the clues.
 - A clash is reported exactly when no timeline satisfies them.
 - A clash's clues are your own, and are still a contradiction with only each other and the book's years. Without any one of them, the rest can all be true.
+
+Noticing that a birth before the year 1 would change the answer (src/year_one.stet) is only tested, and NOTES.md says where it stops.
 
 **The report** (src/listing.stet, src/report.stet and src/main.stet). These are proved too:
 - Each event has its own paragraph, whose count is the number of days that are left.
@@ -97,4 +99,4 @@ All of the proofs rest on short definitions of the calendar and of what a clue m
 
 Two tests compare the whole way from notes to report with brute force. One of them, in src/stories.tests, makes up over a thousand books of two scenes and a birth, with different years, dates, numbers, phrases and pages. Another test reads reports of any days back into dates.
 
-A hundred scenes in ten years take a fraction of a second. The slow case is many linked scenes that can slide over many years: 300 of them with weekdays, loose in a century, took 17 seconds, and 1,000 took over a minute. Narrower years make it quicker.
+A hundred scenes in ten years take a fraction of a second. The slow case is many linked scenes that can slide over many years, when only some of them have weekdays: 300 of those, loose in a century, took 5 seconds, and 1,000 took a minute. Narrower years make it quicker. Each birth that no clue ties to a date or a scene adds 0.15 to 0.6 seconds.

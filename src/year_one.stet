@@ -9,7 +9,8 @@ import ./solver { Network }
 // Dates and their weekdays repeat every 400 years, which is this many days.
 const cycle = 146_097
 
-// Whether the verdict would be different if someone could be born before the year 1.
+// Whether the verdict would be different if someone could be born before the year 1. It sees only
+// as far back as the book can be moved on, and nothing if that takes a birth past 9999.
 pub fn cuts_short(book: Book, verdict: Verdict) -> Bool {
   facts = book.facts_with(if verdict is :clash(clues) { clues } else { book.clues })
   shift = cycle * max((9999 - book.years.last) / 400, 1)
