@@ -1,11 +1,7 @@
 # Notes
 
 ## Open questions about the spec
-- **Do the book's years hold births too?** We assume not, since someone who is nineteen in the first chapter was born before it. They hold every scene, flashbacks included. Only clues limit a birth.
-- **Can "after" mean later on the same day?** We assume not. The editor writes "on or after" for that.
-- **Is "two years after" exact to the day?** We assume so, because anything looser would be a range that the editor didn't define.
-- **If "June" is defined, what's "15 June 1912"?** We assume the calendar's date. A defined word keeps its built-in meaning inside a longer date or a range with "to", and a defined number keeps it before a unit, as in "twenty days". So with "June" defined, "in June" is the definition, but "in June, 1912" is the calendar's June, with no warning. The same goes for a defined "Sunday" in "on a Sunday", and "twenty" in "twenty year old". The alternative is to refuse them all.
-- **Which calendar?** The Gregorian, for all of the years 1 to 9999. A book that gives Julian dates will get the wrong weekdays.
+- **If "June" is defined, what's "15 June 1912"?** We assume the calendar's date. A defined word keeps its built-in meaning inside a longer date or a range with "to". So with "June" defined, "in June" is the definition, but "in June, 1912" is the calendar's June, with no warning. The same goes for a defined "Sunday" in "on a Sunday", and "twenty" in "twenty year old". The alternative is to refuse them all.
 - **Should the calendar go back before the year 1?** We assume not, and refuse notes whose answer depends on such a birth, as with someone who is 45 in the year 33. That's found by moving the book on to about the year 9999, so it's missed for a birth over 9,000 years before the book, and may be if another birth comes after the book. Such a birth, or one after 9999, is ruled out or reported as a clash, against rules 1 and 2.
 - **Whose weekday is it in "Friday 14 June to 20 June"?** We assume the scene's, as in "on a Friday from June to August", so that leaves only Fridays. The editor may have meant only that the 14th was one.
 
@@ -16,8 +12,14 @@
 4. A clash sends me to no page that has nothing to do with it.
 5. A vague phrase means the range that I defined, and nothing if I defined none.
 6. No clue is skipped or guessed at. A line that can't be read is reported, and nothing is checked until it's mended.
+7. A comma before a year never changes which days an accepted date or range means.
 
 ## Other rules that an editor would notice
+- The book's years hold every scene, flashbacks included, and not the births. Only clues limit a birth.
+- "After" means a later day. The editor writes "on or after" to allow the same day.
+- "Two years after" is exact to the day.
+- The calendar is Gregorian, for all of the years 1 to 9999. A book that gives Julian dates will get the wrong weekdays.
+- A defined number keeps its own meaning before a unit, as in "twenty days".
 - Months and years are counted from the event that's named after "after" or "before". If the month that's reached is too short, its last day is used, so a month after 31 January 1913 is 28 February.
 - Someone born on 29 February has their birthday on 28 February in other years.
 - An age means that the person has been born, so "at most 5" is 0 to 5. Likewise "at most 10 days after" is 0 to 10 days.
@@ -28,7 +30,8 @@
 - A year has three or four digits, so the year 79 is written 0079.
 - Names and phrases match whatever their case, with or without a leading "the". They can't have a comma, and each is listed or defined once.
 - A defined phrase takes the place of a built-in meaning, such as "a month", where it's the whole length of time, age or date. It's refused there if it was defined as another kind of thing. As a length of time or an age, it's also refused after "at least" or "at most", or before "years old". No phrase can be another phrase's range.
-- "June 14, 1912 to 1913" is refused, since it could be one range or two clues. So is any range with a comma before its first year, even after "from" or "between", and a comma in a definition's date.
+- When a range opens with "from" or "between", a comma between its first date and that date's year belongs to the date, and a clash quotes the clue without it. Other ranges with such a comma are refused, since "June 14, 1912 to 1913" or "from March to June, 1912 to 1913" could be two clues.
+- A definition can have a comma before any year. A clash quotes a definition as it was written.
 - "On a Friday, Saturday or Sunday" is refused likewise. A list of weekdays has "or" between all of its days.
 - Where a date could go, words that are also another scene's name are refused, as in "during the march". A name that reads as a date has to be written as it was listed, with or without "the", so "March" is never "the march".
 - A line is refused if it has a line break of another kind between its words, such as a lone CR, even if it's a comment.
