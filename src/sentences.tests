@@ -131,6 +131,35 @@ test "a list of weekdays isn't cut into clues at its commas" {
     == 2
 }
 
+test "a weekday just before a range's first day is refused, with advice for each meaning" {
+  parts = each(
+    "Friday 14 June 1912 to 20 June 1912",
+    "on a Friday, 14 June to 20 June",
+    "Friday, June 14, 1912 to June 20, 1912",
+    "from Friday 14 June to 20 June",
+    "between Friday, 14 June and 20 June",
+  )
+
+  expect refusal("the fire is {parts}").ends_with(
+    "If the weekday is the scene's, put \"from\" before the range. Otherwise, leave the weekday out"
+  )
+}
+
+test "a weekday that can only be the scene's is read" {
+  parts = each(
+    "on a Friday from 14 June to 20 June",
+    "on a Friday, between 14 June and 20 June",
+    "on a Friday during 14 June to 20 June",
+    "on a Friday, and 14 June to 20 June",
+    "on a Friday, 1912 to 1913",
+    "on a Friday June to 20 August",
+    "on Friday, June 14, 1912",
+  )
+
+  expect facts_in("the fire is {parts}") is [weekday, _]
+    and weekday == :falls(fire, :weekdays([:friday]))
+}
+
 test "a name may have keywords in it" {
   expect facts_in("the night before Ada is found is 2 days after the fire")
     == [:follows(night, fire, :elapsed(:days, 2, 2))]
