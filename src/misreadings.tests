@@ -2,7 +2,7 @@
 // read as she meant it, or be refused.
 
 import ./book { Book }
-import ./checker
+import ./checker { Verdict }
 import ./facts { Fact }
 import ./notes
 
@@ -63,6 +63,35 @@ test "a comma before a year never changes what a date or a range says" {
   ] {
     facts = facts_in(["scene: the fire", "p. 1: the fire is {words}"]) else continue
     expect facts_in(["scene: the fire", "p. 1: the fire is {words.replace(",", "")}"]) == facts
+  }
+}
+
+fn verdict_on(sentence: Str) -> Verdict? {
+  book = try read([
+    "scene: the fire",
+    "define market day: Friday",
+    "define the long weekend: Friday or Saturday or Sunday",
+    "p. 1: {sentence}",
+  ])
+  checker.check(book)
+}
+
+test "saying what weekday a range begins on rules out none of its days" {
+  opening = each("", "on", "in 1912,", "in June, and on", "on the long weekend on")
+  range = each(
+    "14 June 1912 to 20 June 1912",
+    "June 14, 1912 to June 20, 1912",
+    "1912-06-14 to 1913",
+    "1912 June 14 to 1912 July",
+    "the 14th of June to the 20th of June",
+    "JUN. 14TH TO AUGUST",
+  )
+
+  meant = verdict_on("the fire is {opening} {range.replace(",", "")}") else panic("it's a range")
+  for weekday in ["Friday", "a Friday", "FRIDAY.", "Thursday or Friday", "market day"] {
+    for gap in [" ", ", ", " , "] {
+      expect (verdict_on("the fire is {opening} {weekday}{gap}{range}") else continue) == meant
+    }
   }
 }
 
