@@ -3,7 +3,6 @@
 ## Open questions about the spec
 - **If "June" is defined, what's "15 June 1912"?** We assume the calendar's date. A defined word keeps its built-in meaning inside a longer date or a range with "to". So with "June" defined, "in June" is the definition, but "in June, 1912" is the calendar's June, with no warning. The same goes for a defined "Sunday" in "on a Sunday", and "twenty" in "twenty year old". The alternative is to refuse them all.
 - **Should the calendar go back before the year 1?** We assume not, and refuse notes whose answer depends on such a birth, as with someone who is 45 in the year 33. That's found by moving the book on to about the year 9999, so it's missed for a birth over 9,000 years before the book, and may be if another birth comes after the book. Such a birth, or one after 9999, is ruled out or reported as a clash, against rules 1 and 2.
-- **Whose weekday is it in "Friday 14 June to 20 June"?** We assume the scene's, as in "on a Friday from June to August", so that leaves only Fridays. The editor may have meant only that the 14th was one.
 
 ## Rules that must always hold
 1. A date that fits all of my clues is never ruled out.
@@ -33,6 +32,7 @@
 - When a range opens with "from" or "between", a comma between its first date and that date's year belongs to the date, and a clash quotes the clue without it. Other ranges with such a comma are refused, since "June 14, 1912 to 1913" or "from March to June, 1912 to 1913" could be two clues.
 - A definition can have a comma before any year. A clash quotes a definition as it was written.
 - "On a Friday, Saturday or Sunday" is refused likewise. A list of weekdays has "or" between all of its days.
+- "Friday 14 June to 20 June" is refused, since the weekday could be the scene's or the 14th's. That's whenever only a space or a comma separates weekdays, or a phrase defined as weekdays, from a range's first date, and that date has a day number.
 - Where a date could go, words that are also another scene's name are refused, as in "during the march". A name that reads as a date has to be written as it was listed, with or without "the", so "March" is never "the march".
 - A line is refused if it has a line break of another kind between its words, such as a lone CR, even if it's a comment.
 - A clash always gives the book's years, even if it would be a clash in any years. It has no clue to spare, but there may be a shorter one.

@@ -63,6 +63,8 @@ A clue is a page and a sentence, which has one of three forms. "Was" will do for
 | an elapsed time | `three weeks after the fire`, `the day before the fire`, `2 to 5 months after the fire`, `at least a year before the fire`, `at most 10 days after the fire` |
 | an age | `when Ada is nineteen`, `when Ada is 20 to 29`, `when Ada is at least 18` |
 
+For the Fridays in a range, write `on a Friday from 14 June to 20 June`. `Friday 14 June to 20 June` is refused, since it may only say that the 14th was one.
+
 Numbers are exact: three weeks is 21 days, and two years is the anniversary. A vague phrase is refused until you define it, as a length of time, an age or a time of year:
 
     define a few weeks: 2 to 5 weeks

@@ -90,7 +90,8 @@ test "saying what weekday a range begins on rules out none of its days" {
   meant = verdict_on("the fire is {opening} {range.replace(",", "")}") else panic("it's a range")
   for weekday in ["Friday", "a Friday", "FRIDAY.", "Thursday or Friday", "market day"] {
     for gap in [" ", ", ", " , "] {
-      expect (verdict_on("the fire is {opening} {weekday}{gap}{range}") else continue) == meant
+      verdict = verdict_on("the fire is {opening} {weekday}{gap}{range}")
+      expect verdict is none or verdict == meant
     }
   }
 }

@@ -55,6 +55,7 @@ pub fn read_sentence(glossary: Glossary, sentence: Str) -> List<Statement> {
 fn read_parts(glossary: Glossary, event: Size, opening: Str, parts: Str) -> List<Statement> {
   claim if succeeds { are_parts_of(glossary, event, parts, result) }
 
+  refuse_weekday_before_range(glossary, event, split_at_commas(parts))
   var groups = List<List<Statement>>()
   texts = split_parts(parts)
   for at, part in texts {
@@ -67,6 +68,37 @@ fn read_parts(glossary: Glossary, event: Size, opening: Str, parts: Str) -> List
   for at in 1..texts.size { refuse_split_weekdays(groups[at - 1], texts[at], groups[at]) }
 
   groups.flat_map(group => group)
+}
+
+// "Friday 14 June to 20 June" could be the Fridays in that range, or say that the 14th was one.
+fn refuse_weekday_before_range(glossary: Glossary, event: Size, parts: [Text]) {
+  for at, part in parts {
+    if phrase_for_part(glossary, without_and(part)) is not none { continue }
+
+    // The range goes on in the next part, in "Friday, June 14, 1912 to 1913".
+    rest = if parts.get(at + 1) is some(next) and times.begins_with_year(next) { next } else { "" }
+    words = part.words().list()
+    for cut in 0..words.size {
+      start = words[cut..].join(" ")
+      if not [start, "{start} {rest}"].any(text => times.is_range_from_a_day(plain(text))) {
+        continue
+      }
+
+      lead = if cut > 0 { words[..cut].join(" ") } else { parts.get(at - 1) else continue }
+      if ends_with_weekdays(glossary, without_and(lead)) {
+        refuse(
+          "a weekday just before \"{start}\" can be read in two ways. If the weekday is the {glossary.events[event].kind.name}'s, put \"from\" before the range. Otherwise, leave the weekday out"
+        )
+      }
+    }
+  }
+}
+
+fn ends_with_weekdays(glossary: Glossary, text: Str) -> Bool {
+  last = read_pattern(glossary, text)
+    else read_weekday_and_date(glossary, text).map(halves => halves[1].1)
+    else read_pattern(glossary, plain(text).trim_prefix("from ").trim_prefix("between "))
+  last?.value is some(:weekdays(_))
 }
 
 // "On a Friday, Saturday or Sunday" could be three days to choose from, or two clues that clash.
@@ -104,8 +136,6 @@ fn read_statements(glossary: Glossary, event: Size, opening: Str, part: Str) -> 
   [statement("{opening} {part}", read_part(glossary, event, part))]
 }
 
-// Splits at commas, except the one in "June 14, 1912". By itself, that year would be taken for the
-// subject's, which is wrong for "after June 14, 1912".
 fn split_parts(text: Str) -> List<Text> {
   // Each piece between two commas begins a part, unless it's a year.
   claim if succeeds {
@@ -115,16 +145,23 @@ fn split_parts(text: Str) -> List<Text> {
     }
   }
 
+  parts = split_at_commas(text).map(part => "{without_and(part)}")
+  for at in 1..parts.size { refuse_split_date(parts[at - 1], parts[at]) }
+
+  parts
+}
+
+// The comma in "June 14, 1912" is dropped instead. By itself, that year would be taken for the
+// subject's, which is wrong for "after June 14, 1912".
+fn split_at_commas(text: Str) -> List<Text> {
   var parts = List<Text>()
   for piece in text.split_text(", ") {
     if times.parse_year(piece) is not none and edit parts.last() is some(previous) {
       previous.add(" {piece}")
     } else {
-      parts.push(without_and(piece))
+      parts.push(piece)
     }
   }
-
-  for at in 1..parts.size { refuse_split_date(parts[at - 1], parts[at]) }
 
   parts
 }
@@ -139,7 +176,7 @@ fn without_and(piece: Str) -> Str {
 
 // "June 14, 1912 to 1913" could be one range, or 14 June in either year.
 fn refuse_split_date(previous: Str, part: Str) {
-  if times.parse_year(part.cut(' ').0.trim_suffix(".")) is none { return }
+  if not times.begins_with_year(part) { return }
   words = previous.words().list()
   for at in 0..words.size {
     start = words[at..].join(" ")

@@ -97,12 +97,25 @@ fn Line.words_for(edit self, edit rng: Rng, part: Part) -> (Text, Text) {
   (part.opening + part.range + part.closing, "")
 }
 
-// "In June, 1910 to 1912" is refused, since it can be read in two ways.
+// "In June, 1910 to 1912" and "on a Friday, 14 June to 20 June" are refused, since each can be read
+// in two ways.
 fn Line.would_run_into(self, part: Part, words: Str) -> Bool {
-  @clues.last()?.meaning is some(:season(_, _))
-    and part.meaning is :period(_, _)
-    and words.cut(' ').0.to_int() is not none
-    and words.find(' ') == 4
+  match @clues.last()?.meaning {
+    some(:season(_, _)) => part.meaning is :period(_, _)
+      and words.cut(' ').0.to_int() is not none
+      and words.find(' ') == 4
+    some(:weekdays(_)) => part.meaning is :period(_, _) | :season(_, _)
+      and not @text.ends_with(" and")
+      and opens_with_a_day(words)
+    else => false
+  }
+}
+
+fn opens_with_a_day(range: Str) -> Bool {
+  (first, some(_)) = range.cut_text(" to ") else return false
+
+  // Four digits are a year's.
+  not first.starts_with("from ") and first.bytes.count(byte => byte.is_digit()) is not 0 | 4
 }
 
 fn Story.add_sentence(edit self, edit rng: Rng) {

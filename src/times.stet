@@ -114,6 +114,16 @@ pub fn looks_like_dates(text: Str) -> Bool {
   parse_date(text) is not none or parse_ends(text) is not none
 }
 
+// Whether `text` is just the two ends of a range, and the first has a day number.
+pub fn is_range_from_a_day(text: Str) -> Bool {
+  ends = parse_ends("from {text}") else parse_ends("between {text}")
+  ends is some((first, _)) and first.day is not none
+}
+
+pub fn begins_with_year(text: Str) -> Bool {
+  parse_year(text.cut(' ').0.trim_suffix(".")) is not none
+}
+
 // Returns the words that `parse_pattern` takes for a date, or for each end of a range.
 pub fn dates_in(text: Str) -> List<Text> {
   for side in Side.all {
