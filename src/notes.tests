@@ -79,6 +79,18 @@ test "the book's years are needed, and have to be in order" {
     == [1]
 }
 
+test "a month or a weekday can't be defined" {
+  phrase = each("the march", "June", "a Sunday")
+  expect read_book("years: 1912\ndefine {phrase}: 3 June 1912 to 9 June 1912") fails BadNotes {
+    mistakes: [Mistake { line: some(2), reason }],
+  } and reason.contains("rename")
+}
+
+test "a phrase can have a month or a weekday among its words" {
+  phrase = each("early June", "the hunger march", "Easter Sunday", "June 1912", "the sun")
+  expect lines_with_mistakes("years: 1912\ndefine {phrase}: 3 June 1912 to 9 June 1912") == []
+}
+
 const vocabulary: [Str; 30] = [
   "fire", "Ada", "Ada's birth", "is", "born", "when", "at", "on", "in", "after", "before", "or",
   "to", "between", "and", "the", "a", "at least", "3652058", "0", "29th", "0001", "9999", "years",

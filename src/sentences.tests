@@ -251,7 +251,7 @@ test "a phrase doesn't get its built-in meaning back inside a longer amount" {
 
   var glossary = sample()
   glossary.define("twenty", "19 to 21 years old")
-  age = each("at most twenty", "twenty years old", "at least twenty years old")
+  age = each("at most twenty", "twenty years old", "twenty year old", "at least twenty years old")
   expect read_sentence(glossary, "Ada is {age} at the fire") fails Unreadable { .. }
   expect read_sentence(glossary, "the fire is twenty days after the wedding").map(each => each.fact)
     == [:follows(fire, wedding, :elapsed(:days, 20, 20))]
