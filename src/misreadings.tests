@@ -1,10 +1,12 @@
 // Tries notes that could be taken to say something that the editor didn't mean. Each has to be
 // read as she meant it, or be refused.
 
+import time
 import ./book { Book }
 import ./checker { Verdict }
 import ./facts { Fact }
 import ./notes
+import ./reader { weekday_names }
 
 fn read(lines: [Str]) -> Book? {
   notes.read_book("years: 1912 to 1916\n{lines.join("\n")}") catch _ { return none }
@@ -132,4 +134,36 @@ test "a date is never taken for a scene that's called \"the\" and that date" {
     facts = facts_with_scene("the {date}", place.replace("*", date)) else continue
     expect facts_with_scene("the ball", place.replace("*", date)) == facts
   }
+}
+
+// Returns the facts of a sentence, in notes that have this other line too.
+fn facts_beside(line: Str, sentence: Str) -> List<Fact>? {
+  facts_in(["person: Ada", "scene: the fire", line, "p. 1: {sentence}"])
+}
+
+test "no definition changes what a month or a weekday means" {
+  months = time.month_names.flat_map(name => ["{name}", "{name[..3]}"])
+  for name in months + weekday_names.map(name => "{name}") {
+    meant = facts_beside("", "the fire is during {name}") else panic("it's a date")
+    for article in ["", "the ", "a ", "The ", "A "] {
+      for spelling in [name, name.upper_ascii(), name.lower_ascii(), "{name}."] {
+        line = "define {article}{spelling}: 3 June 1912 to 9 June 1912"
+        for words in [name, "{article}{spelling}"] {
+          facts = facts_beside(line, "the fire is during {words}")
+          expect facts is none or facts == meant
+        }
+      }
+    }
+  }
+}
+
+test "an age that has a defined phrase in it means that phrase's range" {
+  (opening, closing) = (each("", "at least", "at most"), each("", "years old", "year old"))
+  number = each("twenty", "20", "a")
+  phrase = each(number, "{number} {closing}")
+  facts = facts_beside(
+    "define {phrase}: 19 to 21 years old",
+    "Ada is {opening} {number} {closing} at the fire",
+  )
+  expect facts is none or facts == facts_beside("", "Ada is 19 to 21 at the fire")
 }
