@@ -1,7 +1,6 @@
 # Notes
 
 ## Open questions about the spec
-- **If "June" is defined, what's "15 June 1912"?** We assume the calendar's date. A defined word keeps its built-in meaning inside a longer date or a range with "to". So with "June" defined, "in June" is the definition, but "in June, 1912" is the calendar's June, with no warning. The same goes for a defined "Sunday" in "on a Sunday", and "twenty" in "twenty year old". The alternative is to refuse them all.
 - **Should the calendar go back before the year 1?** We assume not, and refuse notes whose answer depends on such a birth, as with someone who is 45 in the year 33. That's found by moving the book on to about the year 9999, so it's missed for a birth over 9,000 years before the book, and may be if another birth comes after the book. Such a birth, or one after 9999, is ruled out or reported as a clash, against rules 1 and 2.
 
 ## Rules that must always hold
@@ -28,7 +27,8 @@
 - Every part of a sentence is about its subject, and counts as a clue of its own.
 - A year has three or four digits, so the year 79 is written 0079.
 - Names and phrases match whatever their case, with or without a leading "the". They can't have a comma, and each is listed or defined once.
-- A defined phrase takes the place of a built-in meaning, such as "a month", where it's the whole length of time, age or date. It's refused there if it was defined as another kind of thing. As a length of time or an age, it's also refused after "at least" or "at most", or before "years old". No phrase can be another phrase's range.
+- A defined phrase takes the place of a built-in meaning, such as "a month", where it's the whole length of time, age or date. It's refused there if it was defined as another kind of thing. As a length of time or an age, it's also refused after "at least" or "at most", or before "years old" or "year old". Inside a longer date or a range with "to", its words keep their built-in meaning. No phrase can be another phrase's range.
+- A phrase can't be just a month or a weekday, apart from a leading "the" or "a". That includes a month's first three letters, but not a weekday's, which no clue accepts.
 - When a range opens with "from" or "between", a comma between its first date and that date's year belongs to the date, and a clash quotes the clue without it. Other ranges with such a comma are refused, since "June 14, 1912 to 1913" or "from March to June, 1912 to 1913" could be two clues.
 - A definition can have a comma before any year. A clash quotes a definition as it was written.
 - "On a Friday, Saturday or Sunday" is refused likewise. A list of weekdays has "or" between all of its days.

@@ -71,6 +71,8 @@ Numbers are exact: three weeks is 21 days, and two years is the anniversary. A v
     define in her twenties: 20 to 29 years old
     define summer: June to August
 
+A month or a weekday can't be defined, so call it "the hunger march" and not "the march".
+
 ## What's proved, and what's only tested
 **Reading your notes** (`read_book` in src/notes.stet, with what the words mean in src/meanings.stet, src/amounts.stet and src/times.stet). These are proved of any notes that are accepted:
 - No line is skipped but a blank or a comment. Every part of every clue's line becomes a clue with that line's page and number, and there are no other clues.

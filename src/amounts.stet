@@ -123,9 +123,12 @@ pub fn parse_span(text: Str) -> Span? {
 pub fn parse_age(text: Str) -> Gap? {
   claim every age: Gap { (result == age) == says_age(text, age) }
 
-  counts = text.strip_suffix(" years old") else text.trim_suffix(" year old")
-  (least, most) = try parse_counts(counts)
+  (least, most) = try parse_counts(without_years_old(text))
   :age(least, most)
+}
+
+pub fn without_years_old(text: Str) -> Str {
+  text.strip_suffix(" years old") else text.trim_suffix(" year old")
 }
 
 fn parse_counts(text: Str) -> (Int, Int?)? {

@@ -23,7 +23,7 @@ pub type Glossary {
   pub readonly events: List<Event> = [],
   names: Map<Text, Name> = Map(),
   pub readonly phrases: Map<Text, Phrase> = Map(),
-  ranges: Set<Text> = Set(),  // each definition's range, and its core
+  ranges: Set<Text> = Set(),  // each definition's range, and its cores
 }
 
 // Whether `meaning` is what the range in a definition says.
@@ -50,14 +50,15 @@ fn name_key(name: Str) -> Text {
   if times.parse_pattern(key(name)) is none { key(name) } else { plain(name) }
 }
 
-// Returns what's left of "at least a month", "twenty years old" or "in June" without the words
-// around it. If that's a defined phrase, the editor can't have meant its built-in meaning.
-pub fn core_of(text: Str) -> Text {
+// Returns what's left of "at least a month", "twenty years old" or "in 1912" without the words
+// before it, and without those after it too. If either is a defined phrase, the editor can't have
+// meant its built-in meaning.
+pub fn cores_of(text: Str) -> [Text; 2] {
   words = plain(text)
   rest = words.strip_prefix("at least ")
     else words.strip_prefix("at most ")
     else times.without_preposition(words)
-  key(rest.trim_suffix(" years old"))
+  [key(rest), key(amounts.without_years_old(rest))]
 }
 
 pub fn Glossary.add_scene(edit self, name: Str) {
@@ -140,7 +141,12 @@ pub fn Glossary.define(edit self, phrase: Str, range: Str) {
     fail Unreadable { reason: "\"{phrase}\" is already defined" }
   }
 
-  if @phrases.has(key(range)) or @phrases.has(core_of(range)) or @ranges.has(key(phrase)) {
+  if times.is_month_or_weekday(key(phrase).trim_prefix("a ")) {
+    fail Unreadable { reason: "\"{phrase}\" could be taken for a month or a weekday, so rename it" }
+  }
+
+  range_keys: List<Text> = [key(range)] + cores_of(range)
+  if range_keys.any(words => @phrases.has(words)) or @ranges.has(key(phrase)) {
     fail Unreadable { reason: "a phrase can't be both defined and used as another phrase's range" }
   }
 
@@ -149,8 +155,7 @@ pub fn Glossary.define(edit self, phrase: Str, range: Str) {
   }
 
   @phrases[key(phrase)] = Phrase { meaning, definition: "{phrase}: {range}" }
-  @ranges.add(key(range))
-  @ranges.add(core_of(range))
+  @ranges.extend(range_keys)
 }
 
 fn parse_meaning(text: Str) -> Meaning? {

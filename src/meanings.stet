@@ -136,18 +136,22 @@ spec fn is_elapsed_time(glossary: Glossary, part: Str, anchor: Size, gap: Gap) -
 
 pub spec fn means_span(glossary: Glossary, text: Str, span: Span) -> Bool {
   if glossary.phrase(text) is some(found) { return found.meaning == :span(span) }
-  glossary.phrase(core_of(text)) is none and amounts.says_span(plain(text), span)
+  has_no_phrase_inside(glossary, text) and amounts.says_span(plain(text), span)
 }
 
 pub spec fn means_age(glossary: Glossary, text: Str, age: Gap) -> Bool {
   if glossary.phrase(text) is some(found) { return found.meaning == :age(age) }
-  glossary.phrase(core_of(text)) is none and amounts.says_age(plain(text), age)
+  has_no_phrase_inside(glossary, text) and amounts.says_age(plain(text), age)
 }
 
 pub spec fn means_time(glossary: Glossary, text: Str, pattern: Pattern) -> Bool {
   opaque
   if defined_as(glossary, text) is some(meaning) { return meaning == :time(pattern) }
   times.says_pattern(plain(text), pattern)
+}
+
+spec fn has_no_phrase_inside(glossary: Glossary, text: Str) -> Bool {
+  every core in cores_of(text) { glossary.phrase(core) is none }
 }
 
 // "At Christmas" uses the phrase "Christmas".

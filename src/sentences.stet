@@ -7,7 +7,7 @@ import ./amounts { Span }
 import ./calendar { Day }
 import ./facts { Fact }
 import ./gaps { Gap }
-import ./glossary { Glossary, Meaning, Phrase, Unreadable, core_of, key, plain }
+import ./glossary { Glossary, Meaning, Phrase, Unreadable, cores_of, key, plain }
 import ./patterns { Pattern }
 import ./times { Side }
 
@@ -347,7 +347,8 @@ fn cuts(text: Str, keywords: [Str]) -> List<(Text, Text, Text)> {
 fn refuse(reason: Str) -> never { fail Unreadable { reason } }
 
 fn refuse_if_defined(glossary: Glossary, text: Str, kind: Str) {
-  found = glossary.phrase(text) else glossary.phrase(core_of(text)) else return
+  [outer, inner] = cores_of(text)
+  found = glossary.phrase(text) else glossary.phrase(outer) else glossary.phrase(inner) else return
   refuse("can't read \"{text}\" as {kind}, since you defined \"{found.definition}\"")
 }
 

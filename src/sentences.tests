@@ -226,11 +226,11 @@ test "words that are defined as another kind of thing lose their built-in meanin
   var glossary = sample()
   glossary.define("nineteen", "18 to 20 years")
   glossary.define("a week", "1 June to 7 June")
-  glossary.define("May", "3 weeks")
+  glossary.define("May 1912", "3 weeks")
   sentence = each(
     "Ada is nineteen at the fire",
     "the fire is a week after the wedding",
-    "the fire is in May",
+    "the fire is in May 1912",
   )
   expect read_sentence(glossary, sentence) fails Unreadable { .. }
 }

@@ -160,6 +160,10 @@ pub fn parse_year(word: Str) -> Year? {
   if 3 <= word.size <= 4 { Year.of(try word.parse_digits(10)) } else { none }
 }
 
+pub fn is_month_or_weekday(word: Str) -> Bool {
+  parse_month(word) is not none or Weekday.from_name(word) is not none
+}
+
 fn parse_weekdays(text: Str) -> List<Weekday>? {
   var weekdays = List<Weekday>()
   for name in text.split_text(" or ") {
