@@ -58,12 +58,12 @@ A clue is a page and a sentence, which has one of three forms. "Was" will do for
 | a weekday | `on a Saturday`, `on a Saturday or Sunday` |
 | a date, or some of one | `on 15 June 1912`, `on June 15, 1912`, `on 1912-06-15`, `in June 1912`, `in 1912`, `in June`, `on 25 December`, `on the 13th` |
 | both | `on a Saturday in June`, `on Friday the 13th` |
-| a range of dates | `from November to February`, `between 1910 and March 1912`, `before 1914`, `on or after 1 May 1912` |
+| a range of dates | `from November to February`, `between 1910 and March 1912`, `from June 14, 1912 to June 20, 1912`, `before 1914`, `on or after 1 May 1912` |
 | an order | `after the fire` (on a later day), `on or before the fire`, `on the same day as Ada's birth` |
 | an elapsed time | `three weeks after the fire`, `the day before the fire`, `2 to 5 months after the fire`, `at least a year before the fire`, `at most 10 days after the fire` |
 | an age | `when Ada is nineteen`, `when Ada is 20 to 29`, `when Ada is at least 18` |
 
-For the Fridays in a range, write `on a Friday from 14 June to 20 June`. `Friday 14 June to 20 June` is refused, since it may only say that the 14th was one.
+For the Fridays in a range, write `on a Friday from 14 June to 20 June`. `Friday 14 June to 20 June` is refused, since it may only say that the 14th was one. A range with a comma before its first year needs "from" or "between" too, except in a definition.
 
 Numbers are exact: three weeks is 21 days, and two years is the anniversary. A vague phrase is refused until you define it, as a length of time, an age or a time of year:
 

@@ -28,10 +28,11 @@ pub type Glossary {
 
 // Whether `meaning` is what the range in a definition says.
 pub spec fn says_range(range: Str, meaning: Meaning) -> Bool {
+  opaque
   match meaning {
-    :span(span) => amounts.says_span(range, span)
-    :age(age) => amounts.says_age(range, age)
-    :time(pattern) => times.says_pattern(range, pattern)
+    :span(span) => amounts.says_span(plain(range), span)
+    :age(age) => amounts.says_age(plain(range), age)
+    :time(pattern) => times.says_pattern(plain_dates(range), pattern)
   }
 }
 
@@ -41,6 +42,20 @@ pub fn Glossary.new() -> Glossary { Glossary {} }
 // stop after a word make no difference.
 pub fn plain(text: Str) -> Text {
   unicode.name_key(text).replace("’", "'").words().map(word => word.trim_suffix(".")).join(" ")
+}
+
+// A definition has only one range, so a comma before a year can only be inside a date.
+fn plain_dates(range: Str) -> Text {
+  var joined = ""
+  for at, piece in range.split_text(", ") {
+    if at > 0 {
+      joined.add(if times.begins_with_year(piece) { " " } else { ", " })
+    }
+
+    joined.add(piece)
+  }
+
+  plain(joined)
 }
 
 pub fn key(name: Str) -> Text { plain(name).trim_prefix("the ") }
@@ -123,7 +138,7 @@ pub fn Glossary.define(edit self, phrase: Str, range: Str) {
   claim if succeeds {
     (old self).phrase(phrase) is none
       and @phrase(phrase) is some(found)
-      and says_range(plain(range), found.meaning)
+      and says_range(range, found.meaning)
   }
 
   claim keeps_names(old self, self)
@@ -145,12 +160,12 @@ pub fn Glossary.define(edit self, phrase: Str, range: Str) {
     fail Unreadable { reason: "\"{phrase}\" could be taken for a month or a weekday, so rename it" }
   }
 
-  range_keys: List<Text> = [key(range)] + cores_of(range)
+  range_keys: List<Text> = [key(plain_dates(range))] + cores_of(plain_dates(range))
   if range_keys.any(words => @phrases.has(words)) or @ranges.has(key(phrase)) {
     fail Unreadable { reason: "a phrase can't be both defined and used as another phrase's range" }
   }
 
-  meaning = parse_meaning(plain(range)) else fail Unreadable {
+  meaning = parse_meaning(range) else fail Unreadable {
     reason: "\"{range}\" isn't a range like \"2 to 5 weeks\", \"20 to 29 years old\" or \"June to August\"",
   }
 
@@ -158,12 +173,13 @@ pub fn Glossary.define(edit self, phrase: Str, range: Str) {
   @ranges.extend(range_keys)
 }
 
-fn parse_meaning(text: Str) -> Meaning? {
-  claim if result is some(meaning) { says_range(text, meaning) }
+fn parse_meaning(range: Str) -> Meaning? {
+  claim if result is some(meaning) { says_range(range, meaning) }
 
+  text = plain(range)
   if text.ends_with(" old") { return :age(try amounts.parse_age(text)) }
   if amounts.parse_span(text) is some(span) { return :span(span) }
-  :time(try times.parse_pattern(text))
+  :time(try times.parse_pattern(plain_dates(range)))
 }
 
 // Finds a scene, or a birth by a name such as "Ada's birth".

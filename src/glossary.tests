@@ -42,3 +42,22 @@ test "a phrase isn't another's range, whichever is defined first" {
   glossary.define(definitions[first].0, definitions[first].1)
   expect glossary.define(definitions[1 - first].0, definitions[1 - first].1) fails Unreadable { .. }
 }
+
+test "a definition can have a comma before any year, and nowhere else" {
+  range = each("June 3, 1912 to June 9, 1912", "from Jun., 1912 to 1913", "after May 1, 1912.")
+  var glossary = Glossary.new()
+  glossary.define("the strike", range)
+  glossary.define("the lockout", range.replace(",", ""))
+  expect glossary.phrase("the strike")?.meaning == glossary.phrase("the lockout")?.meaning
+  expect glossary.phrase("the strike")?.definition == "the strike: {range}"
+  expect glossary.define(
+    "a while",
+    each("June, 3 to July", "at least, 100 days"),
+  ) fails Unreadable { .. }
+}
+
+test "a comma doesn't hide that a range is another phrase" {
+  var glossary = Glossary.new()
+  glossary.define("June 1912", "3 June 1912 to 9 June 1912")
+  expect glossary.define("the strike", "June, 1912") fails Unreadable { .. }
+}

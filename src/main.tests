@@ -72,6 +72,41 @@ test "a birth before the year 1 is neither a clash nor a reason to rule out date
   })
 }
 
+test "reads American ranges, in clues and definitions" with scenarios {
+  input = """
+    years: 1910 to 1914
+    scenes: the fire, the ball, the riot
+    define the hunger march: June 3, 1912 to June 9, 1912
+    p. 1: the fire is between June 14, 1912 and June 20, 1912
+    p. 2: the ball is on a Friday from June 14, 1912 to June 28, 1912, after the fire
+    p. 3: the riot is during the hunger march, on a Sunday
+    """
+  dates = """
+    No clash in 6 clues.
+
+    the fire: 7 possible days
+      Fri 14 Jun 1912 to Thu 20 Jun 1912
+
+    the ball: 2 possible days
+      Fridays from 21 Jun 1912 to 28 Jun 1912
+
+    the riot: 1 possible day
+      Sun 9 Jun 1912
+
+    """
+  clash = """
+    With every scene in 1910 to 1914, these clues cannot all be true:
+      p. 1: the fire is between June 14 1912 and June 20 1912 [line 4]
+      p. 4: the fire is on June 21 1912 [line 7]
+
+    """
+  with_tool(() => {
+    expect run_command("-", input: input) == CommandResult { stdout: dates }
+    expect run_command("-", input: "{input}\np. 4: the fire is on June 21, 1912")
+      == CommandResult { exit_code: 1, stdout: clash }
+  })
+}
+
 test "--all lists every range" with scenarios {
   input = "years: 1912\nscene: the fire\np. 1: the fire is on the 13th"
   with_tool(() => {

@@ -50,6 +50,11 @@ fn facts_in(lines: [Str]) -> List<Fact>? {
   read(lines).map(book => book.clues.map(clue => clue.fact))
 }
 
+// Returns the facts of a sentence, in notes that have this other line too.
+fn facts_beside(line: Str, sentence: Str) -> List<Fact>? {
+  facts_in(["person: Ada", "scene: the fire", line, "p. 1: {sentence}"])
+}
+
 test "a comma before a year never changes what a date or a range says" {
   dates = [
     "June 14, 1912", "1 May, 1916", "June, 1913", "February 29, 1913", "June 31, 1912", "1914",
@@ -62,9 +67,16 @@ test "a comma before a year never changes what a date or a range says" {
     "on Friday {first} to {last}",
     "from {first} to {last}",
     "between {first} and {last}",
+    "on Friday from {first} to {last}",
   ] {
-    facts = facts_in(["scene: the fire", "p. 1: the fire is {words}"]) else continue
-    expect facts_in(["scene: the fire", "p. 1: the fire is {words.replace(",", "")}"]) == facts
+    bare = words.replace(",", "")
+    expect facts_beside("define then: {words}", "the fire is then")
+      == facts_beside("define then: {bare}", "the fire is then")
+
+    // Only a range with no "from" may be refused for its comma.
+    facts = facts_beside("", "the fire is {words}")
+    if facts is none and words.contains(" to ") and not words.contains("from ") { continue }
+    expect facts_beside("", "the fire is {bare}") == facts
   }
 }
 
@@ -134,11 +146,6 @@ test "a date is never taken for a scene that's called \"the\" and that date" {
     facts = facts_with_scene("the {date}", place.replace("*", date)) else continue
     expect facts_with_scene("the ball", place.replace("*", date)) == facts
   }
-}
-
-// Returns the facts of a sentence, in notes that have this other line too.
-fn facts_beside(line: Str, sentence: Str) -> List<Fact>? {
-  facts_in(["person: Ada", "scene: the fire", line, "p. 1: {sentence}"])
 }
 
 test "no definition changes what a month or a weekday means" {

@@ -50,7 +50,7 @@ spec fn has_phrases_of(lines: [Line], glossary: Glossary) -> Bool {
 }
 
 spec fn has_phrase(glossary: Glossary, words: Str, range: Str) -> Bool {
-  glossary.phrase(words) is some(found) and says_range(plain(range), found.meaning)
+  glossary.phrase(words) is some(found) and says_range(range, found.meaning)
 }
 
 spec fn defines(line: Line, known: Str) -> Bool {

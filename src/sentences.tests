@@ -112,6 +112,35 @@ test "a range that starts on a date that never was isn't cut in two either" {
   expect refusal("the fire is February 29, 1913 to June 1916").contains("can be read in two ways")
 }
 
+test "after \"from\" or \"between\", a comma before the first year belongs to the date" {
+  opening = each("", "on a Friday ", "on a Friday, ", "after the wedding, and ")
+  range = each(
+    "between June 14, 1912 and June 20, 1912",
+    "From Jun. 14th, 1912 to 20 June 1912",
+    "from June, 1912 to March, 1913",
+    "from the 14th of June, 1912 to 1913",
+  )
+
+  closing = each("", ", when Ada is 19")
+  expect read_sentence(sample(), "the fire is {opening}{range}{closing}")
+    == read_sentence(sample(), "the fire is {opening}{range.replace(",", "")}{closing}")
+}
+
+test "a range with a comma is refused if it's unclear, backward or has an end that never was" {
+  range = each(
+    "June 14, 1912 to 1913",
+    "from March to June, 1912 to 1913",
+    "between March and June, 1912 and 1913",
+    "from, 1912 to 1913",
+    "from June 14, 1912 to June 20",
+    "from June 20, 1912 to June 14, 1912",
+    "from February 29, 1913 to June 1916",
+    "between June 14, 1912 and June 31, 1912",
+  )
+
+  expect refusal("the fire is {range}") != ""
+}
+
 test "a part can still begin with a number that isn't the year of a date before it" {
   parts = each(
     "on a Saturday, 1910 to 1912",

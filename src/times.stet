@@ -120,6 +120,14 @@ pub fn is_range_from_a_day(text: Str) -> Bool {
   ends is some((first, _)) and first.day is not none
 }
 
+// Whether `text` ends with "from" or "between" and a date, and `rest` makes that a whole range.
+pub fn opens_range(text: Str, rest: Str) -> Bool {
+  words = text.words().list()
+  at = words.find_last_where(word => word is "from" | "between") else return false
+  date = words[at + 1..].join(" ")
+  parse_date(date) is not none and parse_ends("{words[at]} {date} {rest}") is not none
+}
+
 pub fn begins_with_year(text: Str) -> Bool {
   parse_year(text.cut(' ').0.trim_suffix(".")) is not none
 }
