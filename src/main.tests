@@ -72,6 +72,31 @@ test "a birth before the year 1 is neither a clash nor a reason to rule out date
   })
 }
 
+const too_early =
+  "timeline: these clues reach back to a birth before the year 1, where the calendar begins\n"
+
+const too_late =
+  "timeline: these clues reach on to a birth after the year 9999, where the calendar ends\n"
+
+const move_later =
+  "timeline: it repeats every 400 years, so add 400, or a multiple of it, to all of your years\n"
+
+const move_earlier = "timeline: it repeats every 400 years, so subtract 400, or a multiple of it, from all of your years\n"
+
+test "a birth outside the calendar is refused at either end, whoever else is born" with scenarios {
+  (years, clue, stderr) = each(
+    ("0030 to 0060", "Ada is 45 at the fire", too_early + move_later),
+    ("1912", "Ada is 10000 at the fire", "{too_early}"),
+    ("9999", "Ada was born 2 years after the fire", too_late + move_earlier),
+  )
+
+  input =
+    "years: {years}\nscene: the fire\npeople: Ada, Tom\np. 1: {clue}\np. 2: Tom was born in 1912"
+  with_tool(() => {
+    expect run_command("-", input: input) == CommandResult { exit_code: 2, stderr }
+  })
+}
+
 test "reads American ranges, in clues and definitions" with scenarios {
   input = """
     years: 1910 to 1914
