@@ -193,3 +193,67 @@ test "a book in the first century is refused, or gets its answer from 2,000 year
     expect not outcomes.has((2, 2))
   })
 }
+
+// Writes a book that's set within 40 years of `edge`, on the side that `inward` gives. Its births
+// may be on the other side.
+fn book_beside(edge: Int, inward: Int, seed: Int) -> List<Text> {
+  var rng = random.new(seed)
+  first = edge + inward * (1 + rng.below(40))
+  year = (edge + inward * rng.below(5)).zero_pad(4)
+  (outward, back) = if inward > 0 { ("before", "after") } else { ("after", "before") }
+  lengths = List.filled_by(2, _ => {
+    count = rng.below(25)
+    one_of(edit rng, ["{count} years", "{count} to 25 years", "{count * 400} days"])
+  })
+
+  limit =
+    one_of(edit rng, ["on a Monday", "in May", "{outward} {year}", "{back} {year}", "in {year}"])
+  [
+    "years: {first.zero_pad(4)} to {(first + 1).zero_pad(4)}",
+    "scene: the trial",
+    "people: Ada, Bob",
+    "p. 1: Ada was born {lengths[0]} {outward} the trial",
+    "p. 2: Bob was born {lengths[1]} {outward} Ada's birth",
+    "p. 3: Bob was born {limit}",
+  ]
+}
+
+// Each event's days in a report, moved by this many years.
+fn days_moved(printed: Str, years: Int) -> List<List<(Int, Int, Int)>> {
+  reader.read_paragraphs(printed).map(paragraph => {
+    paragraph.days.map(date => (date.year + years, date.month, date.day))
+  })
+}
+
+test "a book at either end gets its answer from mid-calendar, or needs a birth outside and is refused"
+    with scenarios {
+  (edge, inward) = each((1, 1), (9999, -1))
+  with_tool(() => {
+    var outcomes = Set<(Int, Int)>()
+    for seed in 0..100 {
+      toms_year = [1, 400, 401, 1912, 9599, 9600, 9999][seed % 7]
+      tom = "person: Tom\np. 4: Tom was born in {toms_year.zero_pad(4)}"
+      near = run_command("--all -", input: "{book_beside(edge, inward, seed).join("\n")}\n{tom}")
+      lines = book_beside(edge + inward * 4000, inward, seed)
+
+      // A clash has to be one with only the clues that it lists.
+      kept = lines[3..].filter(line => near.exit_code != 1 or near.stdout.contains(line[..5]))
+      middle = run_command("--all -", input: (lines[..3] + kept).join("\n"))
+      outcomes.add((near.exit_code, middle.exit_code))
+      expect near.exit_code == 2 or near.exit_code == middle.exit_code
+      if middle.exit_code != 0 { continue }
+
+      days = days_moved(middle.stdout, -inward * 4000)
+      inside = days.map(dates => dates.filter(date => 1 <= date.0 <= 9999))
+      if near.exit_code == 0 {
+        expect days_moved(near.stdout, 0)[..3] == inside
+      } else {
+        expect days != inside and near.stdout == "" and near.stderr.contains("calendar")
+        expect near.stderr.contains("400") == (1 <= toms_year + inward * 400 <= 9999)
+      }
+    }
+
+    expect outcomes.has((0, 0)) and outcomes.has((1, 1)) and outcomes.has((2, 0))
+    expect not outcomes.has((2, 2))
+  })
+}
