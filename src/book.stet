@@ -1,6 +1,7 @@
 // What the editor has noted about a book.
 
 import ./calendar { Day, Year }
+import ./day_set { whole_calendar }
 import ./facts { Fact, all_hold }
 import ./patterns { Pattern }
 
@@ -13,8 +14,13 @@ pub data Clue { page: Int, line: Int, wording: Text, fact: Fact }
 
 pub data Book { years: Years, events: List<Event>, clues: List<Clue> }
 
-// Whether a timeline has every scene in the book's years, and makes all of `clues` true.
 pub spec fn Book.fits(self, clues: [Clue], timeline: [Day]) -> Bool {
+  @fits_anywhere(clues, timeline) and whole_calendar.holds(timeline)
+}
+
+// Whether a timeline has every scene in the book's years, and makes all of `clues` true. Its births
+// may be outside the calendar.
+pub spec fn Book.fits_anywhere(self, clues: [Clue], timeline: [Day]) -> Bool {
   timeline.size == @events.size
     and (every clue in clues { clue.fact.holds(timeline) })
     and every number, event in @events {
@@ -27,7 +33,8 @@ pub spec fn Book.fits(self, clues: [Clue], timeline: [Day]) -> Bool {
 // Returns what a timeline has to satisfy if it's to fit the book's years and these clues.
 pub fn Book.facts_with(self, clues: [Clue]) -> List<Fact> {
   claim every timeline: List<Day> {
-    @fits(clues, timeline) == (timeline.size == @events.size and all_hold(result, timeline))
+    @fits_anywhere(clues, timeline)
+      == (timeline.size == @events.size and all_hold(result, timeline))
   }
 
   years = @years.pattern()

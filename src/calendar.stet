@@ -3,7 +3,16 @@
 
 pub const last_day = 3_652_058  // 31 December 9999
 
-pub type Day = Int where 0 <= it <= last_day
+// Dates and their weekdays repeat every 400 years, which is this many days.
+pub const cycle = 146_097
+
+// Days are numbered for a million years on each side of the calendar, so that a birth can be tried
+// there. Notes and reports never name one of those.
+pub const margin = 2500 * cycle
+pub const long_ago = -margin
+pub const far_ahead = last_day + margin
+
+pub type Day = Int where long_ago <= it <= far_ahead
 pub type Year = Int where 1 <= it <= 9999
 
 pub type Weekday = monday | tuesday | wednesday | thursday | friday | saturday | sunday
@@ -123,6 +132,24 @@ pub proof fn is_in_the_calendar(day: Int) {
   formula_is_right(9999 * 12)
 }
 
+pub proof fn dates_repeat(day: Int, cycles: Int) {
+  claim month_of_year(day + cycles * cycle) == month_of_year(day)
+  claim day_of_month(day + cycles * cycle) == day_of_month(day)
+
+  month = month_of(day)
+  months_repeat(month, cycles)
+  months_repeat(month + 1, cycles)
+  months_adjoin(month + cycles * 4800)
+  is_in_one_month(day + cycles * cycle, month + cycles * 4800)
+}
+
+proof fn months_repeat(month: Int, cycles: Int) {
+  claim start_of(month + cycles * 4800) == start_of(month) + cycles * cycle
+
+  formula_is_right(month)
+  formula_is_right(month + cycles * 4800)
+}
+
 pub fn month_start(month: Int) -> Int {
   claim result == start_of(month)
 
@@ -142,7 +169,7 @@ pub fn month_holding(day: Int) -> Int {
   claim result == month_of(day)
 
   // 400 years have 4,800 months and 146,097 days, so this is at most a month out.
-  var month = (day * 4800).floor_div(146_097)
+  var month = (day * 4800).floor_div(cycle)
   while day < month_start(month) { month -= 1 }
   while day >= month_start(month + 1) { month += 1 }
 
@@ -170,7 +197,8 @@ pub fn day_of(date: Date) -> Day? {
 
   // Every real date is found, or a true clue would be taken for a date that never was.
   claim every day: Day {
-    if year_of(day) == date.year
+    if 0 <= day <= last_day
+        and year_of(day) == date.year
         and month_of_year(day) == date.month
         and day_of_month(day) == date.day {
       result == day
@@ -189,4 +217,4 @@ pub fn day_of(date: Date) -> Day? {
   Day.of(day)
 }
 
-pub fn weekday_of(day: Day) -> Weekday { Weekday.all[day % 7] }
+pub fn weekday_of(day: Day) -> Weekday { Weekday.all[day.floor_mod(7)] }

@@ -1,4 +1,5 @@
 import time
+import ./helpers { CalendarDay }
 
 fn agrees_with_the_library(day: Day) {
   expected = time.Date.of(1, 1, 1)?.plus_days(day) else panic("the day is in the calendar")
@@ -11,7 +12,13 @@ test "four centuries agree with the standard library" {
   for day in 600_000..750_000 { agrees_with_the_library(day) }
 }
 
-test "any day agrees with the standard library" (day: Day) { agrees_with_the_library(day) }
+test "any day agrees with the standard library" (day: CalendarDay) { agrees_with_the_library(day) }
+
+test "a day outside the calendar is like one whole cycles away" (day: Day) {
+  (cycles, inside) = (day.floor_div(cycle), day.floor_mod(cycle))
+  expect date_of(day) == Date { ..date_of(inside), year: date_of(inside).year + 400 * cycles }
+  expect weekday_of(day) == weekday_of(inside)
+}
 
 test "the calendar runs from the year 1 to 9999" {
   expect date_of(0) == Date { year: 1, month: 1, day: 1 }

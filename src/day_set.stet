@@ -7,6 +7,12 @@ pub type DaySet { pub readonly start: Day, marks: List<Bool> = [] }
 // Both ends are included.
 pub data Range { first: Day, last: Day }
 
+pub const whole_calendar = Range { first: 0, last: calendar.last_day }
+
+pub spec fn Range.holds(self, days: [Day]) -> Bool {
+  every day in days { @first <= day <= @last }
+}
+
 pub spec fn covers(ranges: [Range], day: Day) -> Bool {
   any range in ranges { range.first <= day <= range.last }
 }
@@ -34,7 +40,7 @@ pub fn DaySet.add(edit self, day: Day) {
   @marks[day - @start] = true
 }
 
-// Returns the first day on or after `from` that isn't in the set, if the calendar has one.
+// Returns the first day on or after `from` that isn't in the set, if there is one.
 pub fn DaySet.first_missing(self, from: Day) -> Day? {
   claim if result is some(missing) { missing >= from and not @has(missing) }
   claim every day: Day {

@@ -5,8 +5,8 @@ test "neighboring days join into ranges, in whatever order they came" {
   expect set.first_missing(11) == 14 and set.first_missing(15) == 16
 }
 
-test "nothing is missing after the calendar's last day" {
-  var set = DaySet.new(calendar.last_day)
-  set.add(calendar.last_day)
-  expect set.first_missing(calendar.last_day) is none
+test "nothing is missing after the last day that has a number" {
+  var set = DaySet.new(calendar.far_ahead)
+  set.add(calendar.far_ahead)
+  expect set.first_missing(calendar.far_ahead) is none
 }

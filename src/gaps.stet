@@ -63,7 +63,7 @@ pub fn Gap.earliest_day(self, anchor: Day) -> Int {
 
   match self {
     :elapsed(unit, some(least), _) => move(anchor, least, unit)
-    :elapsed(_, none, _) => 0
+    :elapsed(_, none, _) => calendar.long_ago
     :age(least, _) => {
       prove every day: Day {
         (age_on(anchor, day) >= least) == (day >= moved(anchor, 12 * least, :months))
@@ -91,7 +91,7 @@ pub fn Gap.earliest_anchor(self, day: Day) -> Int {
 
       first_to_reach(day + 1, 12 * (most + 1), :months)
     }
-    :elapsed(_, _, none) | :age(_, none) => 0
+    :elapsed(_, _, none) | :age(_, none) => calendar.long_ago
   }
 }
 

@@ -1,6 +1,6 @@
 // Decides what a report says about one event's days, apart from the wording.
 
-import ./calendar { Day, last_day, weekday_of }
+import ./calendar { Day, far_ahead, long_ago, weekday_of }
 import ./day_set { Range, are_in_order, covers }
 
 // How many runs of days a short report lists for an event, before it sums up the rest.
@@ -33,7 +33,7 @@ pub spec fn are_in_turn(runs: [Run]) -> Bool {
 
 // Counts the days from `first` to `last` that are in `ranges`, one day at a time.
 pub spec fn days_in(ranges: [Range], first: Int, last: Int) -> Int {
-  range_list(first, last + 1).count(day => 0 <= day <= last_day and covers(ranges, day))
+  range_list(first, last + 1).count(day => long_ago <= day <= far_ahead and covers(ranges, day))
 }
 
 // ---- Making one
@@ -42,7 +42,7 @@ pub fn Listing.of(ranges: [Range], lists_all: Bool) -> Listing {
   proved require are_in_order(ranges)
 
   // The count is the number of days that are left.
-  claim result.count == days_in(ranges, 0, last_day)
+  claim result.count == days_in(ranges, long_ago, far_ahead)
 
   // The lines stand for exactly those days, up to where a summary begins, and have none twice.
   claim every day: Day {
@@ -67,7 +67,7 @@ pub fn Listing.of(ranges: [Range], lists_all: Bool) -> Listing {
 
   runs = runs_of(ranges)
   count = runs.sum(run => run.size())
-  proof sizes_add_up(ranges, runs, 0, last_day)
+  proof sizes_add_up(ranges, runs, long_ago, far_ahead)
   if lists_all or runs.size <= short_list + 1 { return Listing { count, runs, rest: none } }
 
   unlisted = runs[short_list..]
@@ -124,7 +124,7 @@ fn Run.size(self) -> Int {
 // ---- Lemmas
 
 proof fn sizes_add_up(ranges: [Range], runs: [Run], first: Int, last: Int) {
-  require 0 <= first, last <= last_day, are_in_turn(runs)
+  require long_ago <= first, last <= far_ahead, are_in_turn(runs)
   require every run in runs { first <= run.first and run.last <= last }
   require every day: Day {
     if first <= day <= last { lists(runs, day) == covers(ranges, day) }
@@ -148,7 +148,7 @@ proof fn counts_a_run(ranges: [Range], run: Run, end: Day) {
 
   claim days_in(ranges, run.first, end)
     == (end - run.first) / (if run.is_weekly { 7 } else { 1 }) + 1
-  decreases end
+  decreases end - run.first
 
   if end > run.first { counts_a_run(ranges, run, end - 1) }
 }

@@ -80,7 +80,7 @@ fn sweep(network: Network, earliest: [Day], event: Size, edit found: List<DaySet
 // Otherwise a scene on a Monday would move all of the others once a week, and find nothing new.
 fn first_untried(network: Network, event: Size, found: DaySet, from: Day) -> Day? {
   proved require event < network.event_count()
-  claim if result is some(day) { day >= from }
+  claim if result is some(day) { from <= day <= network.bounds.last }
   claim every timeline: List<Day> {
     if network.allows(timeline) and timeline[event] >= from and not found.has(timeline[event]) {
       result is some(day) and timeline[event] >= day

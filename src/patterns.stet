@@ -1,6 +1,6 @@
 // What a clue can say about one date by itself, such as "on a Saturday" or "in June".
 
-import ./calendar { Day, Weekday, last_day }
+import ./calendar { Day, Weekday, cycle, far_ahead }
 
 // A day that comes round every year.
 pub data MonthDay { month: Int, day: Int }
@@ -26,7 +26,7 @@ pub spec fn Pattern.matches(self, day: Day) -> Bool {
   }
 }
 
-// Returns the first matching day that's on or after `start`, or none if the calendar has none.
+// Returns the first matching day that's on or after `start`, if there is one.
 pub fn Pattern.first_from(self, start: Day) -> Day? {
   claim if result is some(found) { found >= start and @matches(found) }
   claim every day: Day {
@@ -37,8 +37,28 @@ pub fn Pattern.first_from(self, start: Day) -> Day? {
   loop {
     next = @skip(candidate)
     if next == candidate { return candidate }
+
+    // A date such as 31 June isn't looked for again once the calendar has come round.
+    if self is not :period(_, _) and next >= start + cycle {
+      prove every day: Day {
+        if day >= start { not @matches(day) }
+      } by {
+        repeats(self, start, day)
+      }
+
+      return none
+    }
+
     candidate = try Day.of(next)
   }
+}
+
+proof fn repeats(pattern: Pattern, start: Day, day: Day) {
+  claim if pattern is not :period(_, _) and day >= start {
+    pattern.matches(day) == pattern.matches(start + (day - start) % cycle)
+  }
+
+  calendar.dates_repeat(start + (day - start) % cycle, (day - start) / cycle)
 }
 
 // Returns `day` if it matches, or else a later day to try.
@@ -52,7 +72,7 @@ fn Pattern.skip(self, day: Day) -> Int {
     :weekdays(weekdays) => if weekdays.has(calendar.weekday_of(day)) { day } else { day + 1 }
     :day_of_month(number) => if calendar.date_of(day).day == number { day } else { day + 1 }
     :yearly(first, last) => skip_to_season(first, last, day)
-    :period(first, last) => if day > last { last_day + 1 } else { max(first, day) }
+    :period(first, last) => if day > last { far_ahead + 1 } else { max(first, day) }
   }
 }
 

@@ -28,9 +28,10 @@ test "1900 has no leap day" {
   expect season((2, 29), (2, 29)).first_from(day("1896-03-01")) == day("1904-02-29")
 }
 
-test "a period ends, and so does the calendar" {
+test "a period ends, and so do the days" {
   period = Pattern.period(10, 20)
   expect period.first_from(3) == 10 and period.first_from(20) == 20
   expect period.first_from(21) is none
-  expect season((6, 1), (6, 30)).first_from(day("9999-07-01")) is none
+  expect season((6, 1), (6, 30)).first_from(calendar.far_ahead - 183) is none
+  expect season((1, 1), (1, 31)).first_from(day("9999-07-01")) == calendar.last_day + 1
 }

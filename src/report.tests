@@ -1,6 +1,7 @@
 import time { Date }
 import ./book { Event }
 import ./day_set
+import ./helpers { CalendarDay }
 import ./reader
 import ./notes
 
@@ -85,10 +86,10 @@ fn reads_back(days: [Day], lists_all: Bool) {
     == reader.Rest { count: unlisted.size, first: unlisted[0], last: dates[dates.size - 1] }
 }
 
-test "any days are read back from their report" (start: Day, steps: List<Step>) {
+test "any days are read back from their report" (start: CalendarDay, steps: List<Step>) {
   var days: List<Day> = [start]
   for step in steps + steps {
-    days.push(Day.of(days[days.size - 1] + step.days) else break)
+    days.push(CalendarDay.of(days[days.size - 1] + step.days) else break)
   }
 
   reads_back(days, each(true, false))

@@ -5,11 +5,17 @@
 // either the facts all come to hold, or one can't be met and no timeline fits.
 
 import ./calendar { Day }
+import ./day_set { Range, whole_calendar }
 import ./facts { Fact, all_hold, is_no_earlier }
 import ./worklist { Worklist }
 
-// `watchers` has, for each event, the positions of the facts that are about it.
-pub type Network { pub readonly facts: List<Fact>, watchers: List<List<Size>> }
+// Every event has to be in `bounds`. `watchers` has, for each event, the positions of the facts
+// that are about it.
+pub type Network {
+  pub readonly facts: List<Fact>,
+  pub readonly bounds: Range,
+  watchers: List<List<Size>>,
+} where bounds.first <= bounds.last
   claim every at, fact in @facts { is_watched(@watchers, fact, at) }
 
 spec fn is_watched(watchers: [List<Size>], fact: Fact, at: Int) -> Bool {
@@ -23,7 +29,7 @@ spec fn is_watched(watchers: [List<Size>], fact: Fact, at: Int) -> Bool {
 pub spec fn Network.event_count(self) -> Int { @watchers.size }
 
 pub spec fn Network.allows(self, timeline: [Day]) -> Bool {
-  timeline.size == @event_count() and all_hold(@facts, timeline)
+  timeline.size == @event_count() and @bounds.holds(timeline) and all_hold(@facts, timeline)
 }
 
 // Whether a fact holds, or is still to be looked at.
@@ -31,8 +37,14 @@ pub spec fn is_in_hand(fact: Fact, days: [Day], unchecked: Worklist) -> Bool {
   fact.holds(days) or unchecked.has(fact.events().0) or unchecked.has(fact.events().1)
 }
 
-pub fn Network.new(event_count: Size, take facts: List<Fact>) -> Network {
-  claim result.event_count() == event_count and result.facts == old facts
+pub fn Network.new(
+  event_count: Size,
+  take facts: List<Fact>,
+  bounds: Range = whole_calendar,
+) -> Network {
+  claim result.event_count() == event_count
+    and result.facts == old facts
+    and result.bounds == bounds
 
   var watchers = List.filled(event_count, List<Size>())
   for at, fact in facts {
@@ -41,7 +53,7 @@ pub fn Network.new(event_count: Size, take facts: List<Fact>) -> Network {
     if second != first { watchers[second].push(at) }
   }
 
-  Network { facts, watchers }
+  Network { facts, bounds, watchers }
 }
 
 // Returns none if no timeline fits.
@@ -54,7 +66,7 @@ pub fn Network.earliest_timeline(self) -> List<Day>? {
   }
 
   event_count = @watchers.size
-  var days: List<Day> = List.filled(event_count, 0)
+  var days: List<Day> = List.filled(event_count, @bounds.first)
   var unchecked = Worklist.new(event_count), moved = Worklist.new(event_count)
   for event in 0..event_count {
     invariant every done in 0..event { unchecked.has(done) }
@@ -68,13 +80,14 @@ pub fn Network.earliest_timeline(self) -> List<Day>? {
 // Returns `from` if it suits each fact that's about `event` alone, or else a later day to try.
 // Returns none if no later day does.
 pub fn Network.next_to_try(self, event: Size, from: Day) -> Day? {
-  claim if result is some(day) { day >= from }
+  claim if result is some(day) { day >= from and from <= @bounds.last }
   claim every timeline: List<Day> {
     if @allows(timeline) and timeline[event] >= from {
       result is some(day) and timeline[event] >= day
     }
   }
 
+  if from > @bounds.last { return none }
   for at in @watchers[event] {
     if @facts[at] is :falls(subject, pattern) and subject == event {
       day = try pattern.first_from(from)
@@ -93,7 +106,7 @@ pub fn Network.settle(
   edit unchecked: Worklist,
   edit moved: Worklist,
 ) -> Bool {
-  proved require days.size == @event_count()
+  proved require days.size == @event_count() and @bounds.holds(days)
   proved require every fact in @facts { is_in_hand(fact, days, unchecked) }
   claim if result { @allows(days) }
   claim is_no_earlier(days, old days)
@@ -122,6 +135,7 @@ pub fn Network.settle(
         :nothing => {}
         :impossible => return false
         :postpone(event, until) => {
+          if until > @bounds.last { return false }
           days[event] = until
           unchecked.add(event)
         }

@@ -1,7 +1,9 @@
 // Reads dates, weekdays and seasons. The text is in lower case, with one space between its words.
 
 import time
-import ./calendar { Date, Day, Weekday, Year, day_of_month, month_of_year, year_of }
+import ./calendar {
+  Date, Day, Weekday, Year, day_of_month, far_ahead, long_ago, month_of_year, year_of,
+}
 import ./patterns { MonthDay, Pattern }
 
 // A date as it's written, in which some parts may be missing.
@@ -16,9 +18,6 @@ pub table Side | words: Str      | is_later: Bool | least_days: Int {
 }
 
 const no_day = Pattern.period(1, 0)
-
-// Where "before 1914" begins. It's long before the year 1, since "from 0001" says something else.
-const long_ago = -calendar.last_day
 
 // ---- What the words mean
 
@@ -271,8 +270,8 @@ fn one_side_of(date: PartialDate, side: Side) -> Pattern? {
   first = try date.first_day()
   last = try date.last_day()
   match side {
-    :on_or_after => :period(first, calendar.last_day)
-    :after => :period(last + 1, calendar.last_day)
+    :on_or_after => :period(first, far_ahead)
+    :after => :period(last + 1, far_ahead)
     :on_or_before => :period(long_ago, last)
     :before => :period(long_ago, first - 1)
   }

@@ -31,14 +31,19 @@ test "a range includes both of its ends" {
 
 test "before and after leave out the whole of what they name" {
   expect parse_pattern("before june 1912") == :period(long_ago, day("1912-05-31"))
-  expect parse_pattern("after june 1912") == period("1912-07-01", "9999-12-31")
+  expect parse_pattern("after june 1912") == :period(day("1912-07-01"), far_ahead)
   expect parse_pattern("on or before june 1912") == :period(long_ago, day("1912-06-30"))
-  expect parse_pattern("on or after june 1912") == period("1912-06-01", "9999-12-31")
+  expect parse_pattern("on or after june 1912") == :period(day("1912-06-01"), far_ahead)
 }
 
 test "a date that never was is read, and matches no day" {
-  pattern = parse_pattern(each("on 29 february 1913", "on 31 june", "before 0001", "after 9999"))
-  expect pattern is some(nothing) and nothing.first_from(0) is none
+  pattern = parse_pattern(each("on 29 february 1913", "on 31 june"))
+  expect pattern is some(nothing) and nothing.first_from(long_ago) is none
+}
+
+test "before 0001 and after 9999 are just the days outside the calendar" {
+  expect parse_pattern("before 0001") == :period(long_ago, -1)
+  expect parse_pattern("after 9999") == :period(calendar.last_day + 1, far_ahead)
 }
 
 test "what's unclear isn't read" {

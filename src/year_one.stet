@@ -2,12 +2,10 @@
 // whether that has changed its verdict, by moving the book to where there's more room before it.
 
 import ./book { Book }
+import ./calendar { cycle }
 import ./checker { Verdict }
 import ./facts { Fact }
 import ./solver { Network }
-
-// Dates and their weekdays repeat every 400 years, which is this many days.
-const cycle = 146_097
 
 // Whether the verdict would be different if someone could be born before the year 1. It sees only
 // as far back as the book can be moved on, and nothing if that takes a birth past 9999.
