@@ -1,7 +1,8 @@
 # Notes
 
 ## Open questions about the spec
-- **Should the calendar go back before the year 1?** We assume not, and refuse notes whose answer depends on such a birth, as with someone who is 45 in the year 33. That's found by moving the book on to about the year 9999, so it's missed for a birth over 9,000 years before the book, and may be if another birth comes after the book. Such a birth, or one after 9999, is ruled out or reported as a clash, against rules 1 and 2.
+- **May a birth with no limit cost another birth some days?** We assume so. If Bob was born 20 years after Ada, and nothing limits how late, her birth is shown as ending in 9979 so that his fits. Likewise his begins in 0021 if nothing limits how early. Strictly that's against rule 1, but refusing it would refuse most books with an undated family. A scene never loses a day that way.
+- **Should "in June" or "on Sunday" be definable?** We assume so, since only a leading "the" or "a" is ignored in the rule below. With "in June" defined, "in June, 1912" is still the calendar's June.
 
 ## Rules that must always hold
 1. A date that fits all of my clues is never ruled out.
@@ -37,3 +38,6 @@
 - A line is refused if it has a line break of another kind between its words, such as a lone CR, even if it's a comment.
 - A clash always gives the book's years, even if it would be a clash in any years. It has no clue to spare, but there may be a shorter one.
 - A birth that no clue limits is shown as running to the ends of the calendar, in the years 1 and 9999.
+- Notes are refused if a birth outside the years 1 to 9999 would give a scene another day, or remove the clash that was found, even if they have another clash.
+- They're also refused if a birth with an early limit could be earlier but for the year 1, as with "at most 100" in 0079. A birth with a late limit may run past 9999, and is shown up to there, unless that costs another event a day of the calendar.
+- Moving the book is advised only if adding or subtracting a multiple of 400, in every year of the notes, was tried and got an answer.

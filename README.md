@@ -45,7 +45,9 @@ One more clue makes a clash. Here `-` reads the notes from standard input:
 It shows one clash at a time, so mend that and run it again. A long list of dates is summed up after its first eight lines, unless you add `--all`. The exit code is 0 if the clues fit, 1 if they clash, and 2 if they couldn't be checked.
 
 ## Writing clues
-List every scene and person, so that a misspelled name is caught. Lines can come in any order, and one that starts with `#` is a comment. The book's years have to hold every scene, flashbacks included, but not the births. The calendar runs from the year 1 to 9999, so notes are refused if their answer depends on an earlier birth.
+List every scene and person, so that a misspelled name is caught. Lines can come in any order, and one that starts with `#` is a comment. The book's years have to hold every scene, flashbacks included, but not the births.
+
+The calendar runs from the year 1 to 9999. Notes are refused if a birth outside it would remove their clash or give a scene another day, and you're told if moving the book would help. There's one limit. If a clash has ages, or lengths of time to or from births, that add up to more than about 900,000 years, it may be real but is refused too. And a birth that could be a million years outside the calendar counts as having no limit.
 
 A clue is a page and a sentence, which has one of three forms. "Was" will do for "is".
 
@@ -89,7 +91,7 @@ These proofs stop at the single words, which are only tested: the names of numbe
 - A clash is reported exactly when no timeline satisfies them.
 - A clash's clues are your own, and are still a contradiction with only each other and the book's years. Without any one of them, the rest can all be true.
 
-Noticing that a birth before the year 1 would change the answer (src/year_one.stet) is only tested, and NOTES.md says where it stops.
+Noticing that a birth outside the calendar would change the answer (src/overruns.stet) is only tested.
 
 **The report** (src/listing.stet, src/report.stet and src/main.stet). These are proved too:
 - Each event has its own paragraph, whose count is the number of days that are left.
@@ -103,4 +105,4 @@ All of the proofs rest on short definitions of the calendar and of what a clue m
 
 Two tests compare the whole way from notes to report with brute force. One of them, in src/stories.tests, makes up over a thousand books of two scenes and a birth, with different years, dates, numbers, phrases and pages. Another test reads reports of any days back into dates.
 
-A hundred scenes in ten years take a fraction of a second. The slow case is many linked scenes that can slide over many years, when only some of them have weekdays: 300 of those, loose in a century, took 5 seconds, and 1,000 took a minute. Narrower years make it quicker. Each birth that no clue ties to a date or a scene adds 0.15 to 0.6 seconds.
+A hundred scenes in ten years take a fraction of a second. The slow case is many linked scenes that can slide over many years, when only some of them have weekdays: 300 of those, loose in a century, took 5 seconds, and 1,000 took a minute. Narrower years make it quicker. Each birth that no clue ties to a date or a scene adds 0.15 to 0.6 seconds. Before it advises moving a book, it checks the moved one, which takes as long again.

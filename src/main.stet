@@ -2,8 +2,8 @@ import cli
 import io
 import ./checker
 import ./notes { BadNotes }
+import ./overruns
 import ./report
-import ./year_one
 
 // Checks a manuscript's weekdays, ages and elapsed times against the calendar. Prints the dates
 // that are still possible, or some clues that cannot all be true. NOTES is a file like this one,
@@ -25,8 +25,9 @@ data Options {
 Options is cli.Cli { notes as "NOTES" }
 
 fn main() -> u8 {
-  // Nothing is checked unless all of the notes were read.
-  claim before checker.check(book) {
+  // Nothing is checked unless all of the notes were read, and a report is about those notes.
+  claim before checker.check(_) { notes.read_book returned _ }
+  claim before report.write(book, _, _) {
     any notes.read_book(_) returned read { read == book }
   }
 
@@ -54,14 +55,10 @@ fn main() -> u8 {
   }
 
   verdict = checker.check(book)
-  if year_one.cuts_short(book, verdict) {
-    io.print_error(
-      "timeline: these clues reach back to a birth before the year 1, where the calendar begins"
-    )
-    return io.report(
-      2,
-      "timeline: it repeats every 400 years, so add 400, or a multiple of it, to all of your years",
-    )
+  if overruns.find(book, verdict) is some(overrun) {
+    io.print_error("timeline: {overrun.reason}")
+    if overrun.advice(book) is some(advice) { io.print_error("timeline: {advice}") }
+    return 2
   }
 
   io.write_stdout(report.write(book, verdict, options.all)) catch e {

@@ -65,8 +65,21 @@ pub fn Network.earliest_timeline(self) -> List<Day>? {
     }
   }
 
+  @earliest_from(List.filled(@watchers.size, @bounds.first))
+}
+
+// Returns the earliest timeline that has no event before its day in `floor`, if there is one.
+pub fn Network.earliest_from(self, floor: [Day]) -> List<Day>? {
+  require floor.size == @watchers.size and floor.all(day => @bounds.first <= day <= @bounds.last)
+  claim if result is some(earliest) { @allows(earliest) }
+  claim every timeline: List<Day> {
+    if @allows(timeline) and is_no_earlier(timeline, floor) {
+      result is some(earliest) and is_no_earlier(timeline, earliest)
+    }
+  }
+
   event_count = @watchers.size
-  var days: List<Day> = List.filled(event_count, @bounds.first)
+  var days = copy floor
   var unchecked = Worklist.new(event_count), moved = Worklist.new(event_count)
   for event in 0..event_count {
     invariant every done in 0..event { unchecked.has(done) }
@@ -74,6 +87,23 @@ pub fn Network.earliest_timeline(self) -> List<Day>? {
     unchecked.add(event)
   }
 
+  if @settle(edit days, edit unchecked, edit moved) { days } else { none }
+}
+
+// Moves one event of a timeline on to `day`, and then any that have to move for it to fit again.
+pub fn Network.postponing(self, start: [Day], event: Size, day: Day) -> List<Day>? {
+  proved require @allows(start) and event < start.size and start[event] <= day <= @bounds.last
+  claim if result is some(later) { @allows(later) and later[event] >= day }
+  claim every timeline: List<Day> {
+    if @allows(timeline) and is_no_earlier(timeline, start) and timeline[event] >= day {
+      result is not none
+    }
+  }
+
+  var days = copy start
+  var unchecked = Worklist.new(days.size), moved = Worklist.new(days.size)
+  days[event] = day
+  unchecked.add(event)
   if @settle(edit days, edit unchecked, edit moved) { days } else { none }
 }
 

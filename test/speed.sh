@@ -27,3 +27,17 @@ awk 'BEGIN {
 }' > family.txt
 timeout 90 "$PROGRAM" family.txt > out
 [ "$(grep -c '^  Fridays from ' out)" = 30 ]
+
+# So can a clash among them, which mustn't then be tried in every year outside the calendar too.
+echo "p. 3: Ada 1 was born after Ada 30's birth" >> family.txt
+printf '%s\n' "years: 1912" "person: Ada" "p. 1: Ada was born on 31 June" > never.txt
+awk 'BEGIN {
+  print "years: 1912"
+  for (n = 0; n < 30; n++) print "person: Ada " n
+  for (n = 0; n < 30; n++) print "p. 1: Ada " n " was born after Ada " (n + 1) % 30 "\047s birth"
+}' > ring.txt
+for notes in family.txt never.txt ring.txt; do
+  code=0
+  timeout 30 "$PROGRAM" $notes > out || code=$?
+  [ "$code" = 1 ] || { echo "$notes: exited with $code"; exit 1; }
+done
