@@ -110,6 +110,7 @@ pub fn Network.postponing(self, start: [Day], event: Size, day: Day) -> List<Day
 // Returns `from` if it suits each fact that's about `event` alone, or else a later day to try.
 // Returns none if no later day does.
 pub fn Network.next_to_try(self, event: Size, from: Day) -> Day? {
+  proved require event < @event_count()
   claim if result is some(day) { day >= from and from <= @bounds.last }
   claim every timeline: List<Day> {
     if @allows(timeline) and timeline[event] >= from {
