@@ -83,7 +83,7 @@ A month or a weekday can't be defined, so call it "the hunger march" and not "th
 - A date, a range of dates or a side of a date allows exactly the days that it says, given the year, month and day that were read. Every real date is found in the calendar.
 - A clue is about the scenes and births that it names.
 
-These proofs stop at the single words, which are only tested: the names of numbers, months and weekdays, the digits of a date, the two ends of a range of dates or of the book's years, and the headings. So are ignoring case and spacing, telling a comment from other lines, and deciding which commas divide a sentence into parts. If a name has "is" or "after" in it, or reads as a date, a sentence may have two readings, and the proof allows either. That a scene is never taken for a date is only tested. That good notes are accepted, and that each mistake is reported on its own line, is only tested.
+These proofs stop at the single words, which are only tested: the names of numbers, months and weekdays, the digits of a date, the two ends of a range of dates or of the book's years, and the headings. So are ignoring case and spacing, telling a comment from other lines, deciding which commas divide a sentence into parts, and dropping those in a definition's dates. If a name has "is" or "after" in it, or reads as a date, a sentence may have two readings, and the proof allows either. That a scene is never taken for a date is only tested, as is refusing a weekday before a range, or a phrase named like a month or weekday. That good notes are accepted, and that each mistake is reported on its own line, is only tested.
 
 **Checking them** (`check` in src/checker.stet). These are proved for every book, of timelines in the years 1 to 9999:
 - A date that satisfies all the clues is never eliminated.
@@ -91,7 +91,11 @@ These proofs stop at the single words, which are only tested: the names of numbe
 - A clash is reported exactly when no timeline satisfies them.
 - A clash's clues are your own, and are still a contradiction with only each other and the book's years. Without any one of them, the rest can all be true.
 
-Noticing that a birth outside the calendar would change the answer (src/overruns.stet) is only tested.
+**Births outside the calendar** (`find` in src/overruns.stet). These are proved of any notes that get a report, for births up to a million years outside it:
+- No such birth would give a scene another day.
+- No such birth would remove a clash whose clues name a scene or a year.
+
+The rest is only tested: a clash among undated births, the days that births themselves lose, the limit of 900,000 years, that other notes aren't refused, and the advice to move a book.
 
 **The report** (src/listing.stet, src/report.stet and src/main.stet). These are proved too:
 - Each event has its own paragraph, whose count is the number of days that are left.

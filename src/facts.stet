@@ -78,3 +78,39 @@ pub fn Fact.demand(self, days: [Day]) -> Demand {
 fn postpone(event: Size, until: Int) -> Demand {
   if Day.of(until) is some(day) { :postpone(event, day) } else { :impossible }
 }
+
+// ---- Lemmas
+
+// Gives each event the earlier of its days in two timelines.
+pub spec fn earlier_of(one: [Day], other: [Day]) -> [Day] {
+  require one.size == other.size
+  claim result.size == one.size
+    and every event, day in result { day == min(one[event], other[event]) }
+
+  range_list(0, one.size)
+    .map(event => if one[event] < other[event] { one[event] } else { other[event] })
+}
+
+pub spec fn later_of(one: [Day], other: [Day]) -> [Day] {
+  require one.size == other.size
+  claim result.size == one.size
+    and every event, day in result { day == max(one[event], other[event]) }
+
+  range_list(0, one.size)
+    .map(event => if one[event] > other[event] { one[event] } else { other[event] })
+}
+
+pub proof fn holds_when_mixed(fact: Fact, one: [Day], other: [Day]) {
+  require one.size == other.size, fact.holds(one), fact.holds(other)
+  claim fact.holds(earlier_of(one, other)) and fact.holds(later_of(one, other))
+
+  if fact is :follows(event, anchor, gap) {
+    if one[anchor] <= other[anchor] and other[event] <= one[event] {
+      gaps.uncrosses(gap, one[anchor], other[event], other[anchor], one[event])
+    }
+
+    if other[anchor] <= one[anchor] and one[event] <= other[event] {
+      gaps.uncrosses(gap, other[anchor], one[event], one[anchor], other[event])
+    }
+  }
+}

@@ -140,6 +140,29 @@ pub proof fn keeps_order(gap: Gap, anchor: Day, day: Day, later_anchor: Day, lat
   }
 }
 
+pub proof fn uncrosses(gap: Gap, anchor: Day, day: Day, later_anchor: Day, later_day: Day) {
+  require anchor <= later_anchor, day <= later_day
+  require gap.allows(anchor, later_day), gap.allows(later_anchor, day)
+  claim gap.allows(anchor, day) and gap.allows(later_anchor, later_day)
+
+  keeps_order(gap, anchor, day, later_anchor, day)
+  keeps_order(gap, anchor, day, anchor, later_day)
+  match gap {
+    :elapsed(_, _, most) => if most is some(count) {
+      months_keep_order(anchor, later_anchor, count)
+    }
+    :age(least, most) => {
+      birthdays_are_whole_years(later_anchor, day, least)
+      birthdays_are_whole_years(later_anchor, later_day, least)
+      if most is some(years) {
+        months_keep_order(anchor, later_anchor, 12 * (years + 1))
+        birthdays_are_whole_years(anchor, later_day, years + 1)
+        birthdays_are_whole_years(later_anchor, later_day, years + 1)
+      }
+    }
+  }
+}
+
 proof fn months_keep_order(earlier: Int, later: Int, count: Int) {
   require earlier <= later
   claim moved(earlier, count, :months) <= moved(later, count, :months)

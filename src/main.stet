@@ -35,6 +35,11 @@ fn main() -> u8 {
     any cli.read<Options>(_, _, _, _, _) returned given { given.all == lists_all }
   }
 
+  // No verdict is reported until it has been tried with births outside the calendar.
+  claim before report.write(book, verdict, _) {
+    any overruns.find(tried, given) returned none { tried == book and given == verdict }
+  }
+
   // Apart from --help, an exit code of 0 or 1 is that book's verdict, and its report was printed.
   claim result == 2 or cli.read<Options> failed _ or any checker.check(book) returned verdict {
     result == (if verdict is :clash(_) { 1 } else { 0 })

@@ -5,7 +5,7 @@ import ./book { Book, Clue, Years }
 import ./calendar { Day, Year, cycle, far_ahead, last_day, long_ago, margin }
 import ./checker { Verdict }
 import ./day_set { Range, whole_calendar }
-import ./facts { Fact }
+import ./facts { Fact, earlier_of, holds_when_mixed, later_of }
 import ./solver { Network }
 
 pub table Overrun | reason: Str {
@@ -21,6 +21,21 @@ const longest_reach = 900_000 * 12 * 31
 
 // Returns none if the verdict stands.
 pub fn find(book: Book, verdict: Verdict) -> Overrun? {
+  // Births outside the calendar give the scenes no dates that they can't have with births inside
+  // it.
+  claim if verdict is :dates(_) and result is none {
+    every timeline: List<Day> {
+      if book.fits_anywhere(book.clues, timeline) { can_be_brought_inside(book, timeline) }
+    }
+  } by {
+    brings_inside(book)
+  }
+
+  // A clash that has a scene or a year in it is still one with births outside the calendar.
+  claim if verdict is :clash(clues) and result is none and has_a_date(book, clues) {
+    every timeline: List<Day> { not book.fits_anywhere(clues, timeline) }
+  }
+
   match verdict {
     :clash(clues) => find_in_clash(book, clues)
     :dates(_) if loses_early_days(book) => :early
@@ -39,23 +54,48 @@ fn network_of(book: Book, bounds: Range) -> Network {
 // the whole margin has no limit on that side, and is left to run to the calendar's end.
 
 fn loses_early_days(book: Book) -> Bool {
+  claim if not result and checker.is_consistent(book, book.clues) {
+    any earliest: List<Day> { has_scenes_first(book, earliest) }
+  }
+
   inside = network_of(book, whole_calendar).earliest_timeline() else return false
   outside = network_of(book, anywhere).earliest_timeline() else panic("`inside` fits")
   for event, first in inside {
+    invariant every done in 0..event { not inside[done] - margin < outside[done] < inside[done] }
+
     if first - margin < outside[event] < first { return true }
   }
 
+  prove every number, event in book.events {
+    if event.kind is :scene { inside[number] <= outside[number] }
+  } by {
+    calendar.is_in_the_calendar(outside[number])
+  }
+
+  prove has_scenes_first(book, inside)
   false
 }
 
 // Whether a scene has lost a day, or a birth has lost one in the calendar to a birth with a limit.
 fn loses_late_days(book: Book, dates: [List<Range>]) -> Bool {
+  claim if not result {
+    any latest: List<Day> { has_scenes_last(book, latest) }
+  }
+
   last_days = dates.map(ranges => ranges[ranges.size - 1].last)
   latest = network_of(book, whole_calendar).earliest_from(last_days)
     else panic("the last days fit together")
   network = network_of(book, anywhere)
   var pushed_out = Set<Size>()
   for event, last in latest {
+    invariant every timeline: List<Day> {
+      if network.allows(timeline) {
+        every done in 0..event {
+          if book.events[done].kind is :scene { timeline[done] <= latest[done] }
+        }
+      }
+    }
+
     later = network.postponing(latest, event, last + 1) else continue
     if book.events[event].kind is :scene { return true }
     if later[event] > last_day { continue }
@@ -151,4 +191,69 @@ fn moved_end(day: Int, cycles: Int) -> Int? {
   if day == long_ago or day == far_ahead { return day }
   moved = day + cycles * cycle
   if 0 <= moved <= last_day { moved } else { none }
+}
+
+// ---- Lemmas
+
+spec fn has_a_date(book: Book, clues: [Clue]) -> Bool {
+  any clue in clues {
+    (first, second) = clue.fact.events()
+    clue.fact is :falls(_, :period(_, _)) or any number, event in book.events {
+      event.kind is :scene and (number == first or number == second)
+    }
+  }
+}
+
+spec fn are_scenes_no_later(book: Book, timeline: [Day], other: [Day]) -> Bool {
+  every number, event in book.events {
+    if event.kind is :scene { timeline[number] <= other[number] }
+  }
+}
+
+spec fn has_scenes_first(book: Book, earliest: [Day]) -> Bool {
+  book.fits(book.clues, earliest) and every timeline: List<Day> {
+    if book.fits_anywhere(book.clues, timeline) { are_scenes_no_later(book, earliest, timeline) }
+  }
+}
+
+spec fn has_scenes_last(book: Book, latest: [Day]) -> Bool {
+  book.fits(book.clues, latest) and every timeline: List<Day> {
+    if book.fits_anywhere(book.clues, timeline) { are_scenes_no_later(book, timeline, latest) }
+  }
+}
+
+// Whether a timeline in the calendar has every scene on the same day as this one does.
+spec fn can_be_brought_inside(book: Book, timeline: [Day]) -> Bool {
+  any inside: List<Day> {
+    book.fits(book.clues, inside) and every number, event in book.events {
+      if event.kind is :scene { inside[number] == timeline[number] }
+    }
+  }
+}
+
+proof fn brings_inside(book: Book) {
+  claim every earliest: List<Day>, latest: List<Day>, timeline: List<Day> {
+    if has_scenes_first(book, earliest)
+        and has_scenes_last(book, latest)
+        and book.fits_anywhere(book.clues, timeline) {
+      can_be_brought_inside(book, timeline)
+    }
+  } by {
+    raised = later_of(timeline, earliest)
+    mixes_fit(book, timeline, earliest)
+    mixes_fit(book, raised, latest)
+    prove book.fits(book.clues, earlier_of(raised, latest))
+  }
+}
+
+proof fn mixes_fit(book: Book, one: [Day], other: [Day]) {
+  require book.fits_anywhere(book.clues, one), book.fits_anywhere(book.clues, other)
+  claim book.fits_anywhere(book.clues, earlier_of(one, other))
+  claim book.fits_anywhere(book.clues, later_of(one, other))
+
+  prove every clue in book.clues {
+    clue.fact.holds(earlier_of(one, other)) and clue.fact.holds(later_of(one, other))
+  } by {
+    holds_when_mixed(clue.fact, one, other)
+  }
 }

@@ -6,7 +6,7 @@
 
 import ./calendar { Day }
 import ./day_set { Range, whole_calendar }
-import ./facts { Fact, all_hold, is_no_earlier }
+import ./facts { Fact, all_hold, holds_when_mixed, is_no_earlier, later_of }
 import ./worklist { Worklist }
 
 // Every event has to be in `bounds`. `watchers` has, for each event, the positions of the facts
@@ -95,9 +95,13 @@ pub fn Network.postponing(self, start: [Day], event: Size, day: Day) -> List<Day
   proved require @allows(start) and event < start.size and start[event] <= day <= @bounds.last
   claim if result is some(later) { @allows(later) and later[event] >= day }
   claim every timeline: List<Day> {
-    if @allows(timeline) and is_no_earlier(timeline, start) and timeline[event] >= day {
-      result is not none
+    if @allows(timeline) and timeline[event] >= day { result is not none }
+  } by {
+    prove every fact in @facts { fact.holds(later_of(timeline, start)) } by {
+      holds_when_mixed(fact, timeline, start)
     }
+
+    prove @allows(later_of(timeline, start))
   }
 
   var days = copy start
