@@ -138,8 +138,6 @@ pub proof fn dates_repeat(day: Int, cycles: Int) {
 
   month = month_of(day)
   months_repeat(month, cycles)
-  months_repeat(month + 1, cycles)
-  months_adjoin(month + cycles * 4800)
   is_in_one_month(day + cycles * cycle, month + cycles * 4800)
 }
 

@@ -104,6 +104,7 @@ pub proof fn holds_when_mixed(fact: Fact, one: [Day], other: [Day]) {
   require one.size == other.size, fact.holds(one), fact.holds(other)
   claim fact.holds(earlier_of(one, other)) and fact.holds(later_of(one, other))
 
+  // A gap's two days only come from different timelines if those cross, one way or the other.
   if fact is :follows(event, anchor, gap) {
     if one[anchor] <= other[anchor] and other[event] <= one[event] {
       gaps.uncrosses(gap, one[anchor], other[event], other[anchor], one[event])

@@ -61,8 +61,6 @@ fn loses_early_days(book: Book) -> Bool {
   inside = network_of(book, whole_calendar).earliest_timeline() else return false
   outside = network_of(book, anywhere).earliest_timeline() else panic("`inside` fits")
   for event, first in inside {
-    invariant every done in 0..event { not inside[done] - margin < outside[done] < inside[done] }
-
     if first - margin < outside[event] < first { return true }
   }
 
@@ -239,6 +237,7 @@ proof fn brings_inside(book: Book) {
       can_be_brought_inside(book, timeline)
     }
   } by {
+    // Early births move up to the earliest timeline, and then late ones back to the latest.
     raised = later_of(timeline, earliest)
     mixes_fit(book, timeline, earliest)
     mixes_fit(book, raised, latest)

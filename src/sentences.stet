@@ -136,6 +136,7 @@ fn read_statements(glossary: Glossary, event: Size, opening: Str, part: Str) -> 
   [statement("{opening} {part}", read_part(glossary, event, part))]
 }
 
+// Returns a sentence's parts, without the "and" that may come before each.
 fn split_parts(text: Str) -> List<Text> {
   claim if succeeds {
     result.size == split_at_commas(text).size
