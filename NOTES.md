@@ -32,7 +32,7 @@
 - A phrase can't be just a month or a weekday, apart from a leading "the" or "a". That includes a month's first three letters, but not a weekday's, which no clue accepts.
 - When a range opens with "from" or "between", a comma between its first date and that date's year belongs to the date, and a clash quotes the clue without it. Other ranges with such a comma are refused, since "June 14, 1912 to 1913" or "from March to June, 1912 to 1913" could be two clues.
 - A definition can have a comma before any year. A clash quotes a definition as it was written.
-- "On a Friday, Saturday or Sunday" is refused likewise. A list of weekdays has "or" between all of its days.
+- "On a Friday, Saturday or Sunday" is refused, since it could be one list or two clues. A list of weekdays has "or" between all of its days.
 - "Friday 14 June to 20 June" is refused, since the weekday could be the scene's or the 14th's. That's whenever only a space or a comma separates weekdays, or a phrase defined as weekdays, from a range's first date, and that date has a day number.
 - Where a date could go, words that are also another scene's name are refused, as in "during the march". A name that reads as a date has to be written as it was listed, with or without "the", so "March" is never "the march".
 - A line is refused if it has a line break of another kind between its words, such as a lone CR, even if it's a comment.
