@@ -50,6 +50,7 @@ spec fn has_phrases_of(lines: [Line], glossary: Glossary) -> Bool {
 }
 
 spec fn has_phrase(glossary: Glossary, words: Str, range: Str) -> Bool {
+  opaque
   glossary.phrase(words) is some(found) and says_range(range, found.meaning)
 }
 
@@ -196,6 +197,11 @@ fn read_declarations(lines: [Line], edit mistakes: List<Mistake>) -> (Glossary, 
     spec before = glossary
     noting(edit mistakes, line.number, () => declare(line, edit glossary, edit years))
     proof if mistakes.is_empty() { names_stay(lines[..at], before, glossary) }
+
+    // Taking the new phrase by itself makes the proof much quicker.
+    prove if mistakes.is_empty() and line.entry is :definition(words) {
+      has_phrase(glossary, words, line.text)
+    }
   }
 
   (glossary, years)
@@ -305,6 +311,7 @@ fn parse_page(heading: Str) -> Int? {
 fn declare(line: Line, edit glossary: Glossary, edit years: Years?) {
   claim keeps_names(old glossary, glossary)
   claim if succeeds { has_names_on(line, glossary) }
+  claim if succeeds and line.entry is :definition(words) { has_phrase(glossary, words, line.text) }
 
   match line.entry {
     :years => {
