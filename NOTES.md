@@ -1,17 +1,19 @@
 # Notes
 
 ## Open questions about the spec
-- **May a birth with no limit cost another birth some days?** We assume so. If Bob was born 20 years after Ada, and nothing limits how late, her birth is shown as ending in 9979 so that his fits. Likewise his begins in 0021 if nothing limits how early. Strictly that's against rule 1, but refusing it would refuse most books with an undated family. A scene never loses a day that way.
-- **Should "in June" or "on Sunday" be definable?** We assume so, since only a leading "the" or "a" is ignored in the rule below. With "in June" defined, "in June, 1912" is still the calendar's June.
+- **Should a suggestion count births outside the years 1 to 9999?** We assume not, since the notes couldn't then be checked with it. So a nearer age or distance that needs such a birth is passed over, and that alone doesn't get the notes refused.
 
 ## Rules that must always hold
-1. A date that fits all of my clues is never ruled out.
+1. A date that fits all of my clues is never ruled out. The one exception is that a birth with no limit may cost another birth days at the calendar's ends.
 2. When I'm shown a clash, the clues that it lists can't all be true, even with every other clue left out.
-3. If my clues can't all be true, I'm told so, and every date that I'm offered really does fit them all.
+3. If my clues can't all be true, I'm told so, and every date that I'm offered really does fit them all. With `--queries`, it fits all that were kept.
 4. A clash sends me to no page that has nothing to do with it.
 5. A vague phrase means the range that I defined, and nothing if I defined none.
 6. No clue is skipped or guessed at. A line that can't be read is reported, and nothing is checked until it's mended.
 7. A comma before a year never changes which days an accepted date or range means.
+8. With `--queries`, the kept clues can all be true, and no queried clue could be put back among them.
+9. Each query is a contradiction with only its own listed clues.
+10. Any one suggestion, put in place of its queried clue, fits all the kept clues.
 
 ## Other rules that an editor would notice
 - The book's years hold every scene, flashbacks included, and not the births. Only clues limit a birth.
@@ -30,6 +32,7 @@
 - Names and phrases match whatever their case, with or without a leading "the". They can't have a comma, and each is listed or defined once.
 - A defined phrase takes the place of a built-in meaning, such as "a month", where it's the whole length of time, age or date. It's refused there if it was defined as another kind of thing. As a length of time or an age, it's also refused after "at least" or "at most", or before "years old" or "year old". Inside a longer date or a range with "to", its words keep their built-in meaning. No phrase can be another phrase's range.
 - A phrase can't be just a month or a weekday, apart from a leading "the" or "a". That includes a month's first three letters, but not a weekday's, which no clue accepts.
+- "In June" and "on Sunday" can be defined. With "in June" defined, "in June, 1912" is still the calendar's June.
 - When a range opens with "from" or "between", a comma between its first date and that date's year belongs to the date, and a clash quotes the clue without it. Other ranges with such a comma are refused, since "June 14, 1912 to 1913" or "from March to June, 1912 to 1913" could be two clues.
 - A definition can have a comma before any year. A clash quotes a definition as it was written.
 - "On a Friday, Saturday or Sunday" is refused, since it could be one list or two clues. A list of weekdays has "or" between all of its days.
@@ -38,6 +41,13 @@
 - A line is refused if it has a line break of another kind between its words, such as a lone CR, even if it's a comment.
 - A clash always gives the book's years, even if it would be a clash in any years. It has no clue to spare, but there may be a shorter one.
 - A birth that no clue limits is shown as running to the ends of the calendar, in the years 1 and 9999.
+- If Bob was born 20 years after Ada, and nothing limits how late, her birth is shown as ending in 9979 so that his fits. Likewise his begins in 0021 if nothing limits how early. A scene never loses a day that way.
 - Notes are refused if a birth outside the years 1 to 9999 would give a scene another day, or remove the clash that was found, even if they have another clash.
 - They're also refused if a birth with an early limit could be earlier but for the year 1, as with "at most 100" in 0079. A birth with a late limit may run past 9999, and is shown up to there, unless that costs another event a day of the calendar.
-- Moving the book is advised only if adding or subtracting a multiple of 400, in every year of the notes, was tried and got an answer.
+- Moving the book is advised only if adding or subtracting a multiple of 400, in every year of the notes, was tried and got an answer. With `--queries`, it's tried with `--queries`.
+- A mark, `!` or `?`, goes between a page's number and its colon, and covers every clue on that line. A line has one mark at most, and no other heading takes one.
+- `--queries` takes sure clues, then unmarked ones, then doubtful ones, each by page, line and place in the sentence. It keeps each that can be true with those kept so far, and queries the rest.
+- A query is against clues that were kept before it was taken, with none to spare. Its suggestion goes by all the kept clues, and by no queried one, so two suggestions may not fit each other.
+- A suggested range of months includes both its ends, as in a clue. So if a scene is exactly 5 months after another, "3 months after" could be "4 to 5 months after", and "7 months after" could be "5 to 6 months after".
+- No suggested age, or number of days or months, has a comma, so that it can be copied into the notes.
+- With `--queries`, notes are refused, with no sheet, if births outside the calendar would get the kept clues or any query's clash refused.
