@@ -9,8 +9,11 @@ pub type Kind = scene | birth
 pub data Event { name: Text, kind: Kind }
 pub data Years { first: Year, last: Year } where first <= last
 
+// How far the editor trusts a line, from most to least.
+pub type Mark = sure | unmarked | doubtful
+
 // `line` is in the editor's notes, and `wording` is how a report quotes the clue.
-pub data Clue { page: Int, line: Int, wording: Text, fact: Fact }
+pub data Clue { page: Int, line: Int, wording: Text, fact: Fact, mark: Mark = :unmarked }
 
 pub data Book { years: Years, events: List<Event>, clues: List<Clue> }
 

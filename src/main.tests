@@ -47,6 +47,26 @@ test "prints a clash, and exits with 1" with scenarios {
   })
 }
 
+test "marks change nothing in a report" with scenarios {
+  input = """
+    years: 1912 to 1912
+    scenes: the fire
+    p. 1!: the fire is on a Saturday
+    p. 2?: the fire is on a Sunday
+    """
+  stdout = """
+    With every scene in 1912, these clues cannot all be true:
+      p. 1: the fire is on a Saturday [line 3]
+      p. 2: the fire is on a Sunday [line 4]
+
+    """
+  marked = example.utf8_lossy().replace("p. 3:", "p. 3?:").replace("p. 47:", "p. 47!:")
+  with_tool(() => {
+    expect run_command("-", input: input) == CommandResult { exit_code: 1, stdout }
+    expect run_command("-", input: marked) == run_command("ada.txt")
+  })
+}
+
 test "checks nothing while the notes have mistakes" with scenarios {
   stderr = """
     timeline: give the book's years, as in "years: 1910 to 1914"

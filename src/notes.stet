@@ -1,6 +1,6 @@
 // Reads the editor's file of notes, in which each line is a heading, a colon and some text.
 
-import ./book { Book, Clue, Years }
+import ./book { Book, Clue, Mark, Years }
 import ./glossary { Glossary, Unreadable, keeps_names, key, plain, says_range }
 import ./sentences { Statement }
 import ./times
@@ -9,7 +9,7 @@ import ./times
 pub data Mistake { line: Int?, reason: Text }
 pub data BadNotes { mistakes: List<Mistake> }
 
-type Entry = years | scenes | people | definition(phrase: Text) | clue(page: Int)
+type Entry = years | scenes | people | definition(phrase: Text) | clue(page: Int, mark: Mark)
 
 type Line { number: Int, entry: Entry, text: Text }
 
@@ -68,7 +68,7 @@ spec fn has_names_on(line: Line, glossary: Glossary) -> Bool {
   match line.entry {
     :scenes => has_scenes(glossary, names_in(line.text))
     :people => has_people(glossary, names_in(line.text))
-    :years | :definition(_) | :clue(_) => true
+    :years | :definition(_) | :clue(_, _) => true
   }
 }
 
@@ -101,21 +101,22 @@ spec fn are_clues_of(lines: [Line], glossary: Glossary, clues: [Clue]) -> Bool {
 }
 
 spec fn is_noted(line: Line, glossary: Glossary, clues: [Clue]) -> Bool {
-  :clue(page) = line.entry else return true
+  :clue(page, mark) = line.entry else return true
   sentences.read_sentence(glossary, line.text.trim_suffix(".")) returns statements
     and every statement in statements {
-      any clue in clues { quotes(clue, page, line.number, statement) }
+      any clue in clues { quotes(clue, page, mark, line.number, statement) }
     }
 }
 
 spec fn is_source_of(line: Line, glossary: Glossary, clue: Clue) -> Bool {
-  :clue(page) = line.entry else return false
+  :clue(page, mark) = line.entry else return false
   sentences.read_sentence(glossary, line.text.trim_suffix(".")) returns statements
-    and any statement in statements { quotes(clue, page, line.number, statement) }
+    and any statement in statements { quotes(clue, page, mark, line.number, statement) }
 }
 
-spec fn quotes(clue: Clue, page: Int, line: Int, statement: Statement) -> Bool {
+spec fn quotes(clue: Clue, page: Int, mark: Mark, line: Int, statement: Statement) -> Bool {
   clue.page == page
+    and clue.mark == mark
     and clue.line == line
     and clue.wording == statement.wording
     and clue.fact == statement.fact
@@ -125,8 +126,8 @@ spec fn quotes(clue: Clue, page: Int, line: Int, statement: Statement) -> Bool {
 
 // Fails with every mistake in the notes, in order.
 pub fn read_book(notes: Str) -> Book {
-  // No line is skipped, every part of one is a clue with that line's page, and phrases mean only
-  // what these notes define.
+  // No line is skipped, every part of one is a clue with that line's page and mark, and phrases
+  // mean only what these notes define.
   claim if succeeds {
     any lines: List<Line>, glossary: Glossary {
       are_lines_of(notes.trim_prefix("\u{feff}").lines(), lines)
@@ -224,12 +225,13 @@ fn clues_on(line: Line, glossary: Glossary) -> List<Clue> {
     is_noted(line, glossary, result) and every clue in result { is_source_of(line, glossary, clue) }
   }
 
-  :clue(page) = line.entry else return []
+  :clue(page, mark) = line.entry else return []
   sentences.read_sentence(glossary, line.text.trim_suffix(".")).map(statement => Clue {
     page,
     line: line.number,
     wording: statement.wording,
     fact: statement.fact,
+    mark,
   })
 }
 
@@ -265,12 +267,16 @@ fn has_inner_break(line: Str) -> Bool {
 }
 
 fn read_line(number: Int, line: Str) -> Line {
-  // The text is all that follows the first colon, and a page is the number just before that.
+  // The text is all that follows the first colon, and a page and its mark are just before that.
   claim if succeeds {
     result.number == number
       and line.cut(':') is (heading, some(text))
       and result.text == text.trim()
-      and if result.entry is :clue(page) { parse_page(heading.trim().lower_ascii()) == page }
+      and if result.entry is :clue(page, mark) {
+        cut_mark(heading.trim().lower_ascii()) is (rest, given)
+          and parse_page(rest) == page
+          and given == mark
+      }
   }
 
   (heading, rest) = line.cut(':')
@@ -292,8 +298,18 @@ fn parse_heading(heading: Str) -> Entry? {
     "years" | "year" => :years
     "scenes" | "scene" => :scenes
     "people" | "person" => :people
-    else => :clue(try parse_page(heading.lower_ascii()))
+    else => {
+      (page, mark) = cut_mark(heading.lower_ascii())
+      :clue(try parse_page(page), mark)
+    }
   }
+}
+
+// Takes the "!" or "?" off the end of a page.
+fn cut_mark(heading: Str) -> (Text, Mark) {
+  if heading.strip_suffix("!") is some(page) { return (page, :sure) }
+  if heading.strip_suffix("?") is some(page) { return (page, :doubtful) }
+  (heading, :unmarked)
 }
 
 fn parse_page(heading: Str) -> Int? {
@@ -326,7 +342,7 @@ fn declare(line: Line, edit glossary: Glossary, edit years: Years?) {
     :scenes => add_scenes(names_in(line.text), edit glossary)
     :people => add_people(names_in(line.text), edit glossary)
     :definition(phrase) => glossary.define(phrase, line.text)
-    :clue(_) => {}
+    :clue(_, _) => {}
   }
 }
 

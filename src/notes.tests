@@ -45,6 +45,23 @@ test "text from a word processor is read" {
   expect book.clues.map(clue => (clue.page, clue.wording)) == [(7, "The fire was in May")]
 }
 
+test "a mark after a page covers every clue on its line" {
+  (page, mark) = each(
+    ("p. 7!", Mark.sure),
+    ("Page 7 ! ", Mark.sure),
+    ("p7?", Mark.doubtful),
+    ("p. 7", Mark.unmarked),
+  )
+
+  book = read_book("years: 1912\nscene: the fire\n{page}: the fire is on a Monday in May, in 1912")
+  expect book.clues.map(clue => (clue.page, clue.mark)) == [(7, mark), (7, mark), (7, mark)]
+}
+
+test "only a page takes a mark, and only one" {
+  heading = each("p. 7!!", "p. 7?!", "p. 7!?", "p. !7", "!p. 7", "p. ?", "scene!", "people?")
+  expect lines_with_mistakes("years: 1912\nscene: the fire\n{heading}: the fire is in May") == [3]
+}
+
 const line_breaks: [Str; 6] = ["\r", "\u{b}", "\u{c}", "\u{85}", "\u{2028}", "\u{2029}"]
 
 test "a clue after an odd line break isn't lost in the comment or the name before it" {
