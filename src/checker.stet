@@ -67,7 +67,7 @@ pub spec fn is_needed(book: Book, clues: [Clue], at: Int) -> Bool {
 
 // Drops clues for as long as the rest still clash. Most have no part in it, so it first tries
 // dropping many at once.
-fn find_clash(book: Book) -> List<Clue> {
+pub fn find_clash(book: Book) -> List<Clue> {
   proved require not is_consistent(book, book.clues)
   claim is_clash(book, result) and every at in 0..result.size { is_needed(book, result, at) }
 
@@ -102,7 +102,7 @@ fn drop_runs(book: Book, edit clash: List<Clue>, run: Size) {
   }
 }
 
-fn can_all_be_true(book: Book, clues: [Clue]) -> Bool {
+pub fn can_all_be_true(book: Book, clues: [Clue]) -> Bool {
   claim result == is_consistent(book, clues)
 
   Network.new(book.events.size, book.facts_with(clues)).earliest_timeline() is not none
