@@ -53,7 +53,7 @@ pub fn check(book: Book) -> Verdict {
   if narrowing.possible_days(network) is some(dates) {
     :dates(dates)
   } else {
-    :clash(find_clash(book))
+    :clash(find_clash(book, book.clues))
   }
 }
 
@@ -67,11 +67,11 @@ pub spec fn is_needed(book: Book, clues: [Clue], at: Int) -> Bool {
 
 // Drops clues for as long as the rest still clash. Most have no part in it, so it first tries
 // dropping many at once.
-pub fn find_clash(book: Book) -> List<Clue> {
-  proved require not is_consistent(book, book.clues)
+pub fn find_clash(book: Book, clues: [Clue]) -> List<Clue> {
+  proved require is_clash(book, clues)
   claim is_clash(book, result) and every at in 0..result.size { is_needed(book, result, at) }
 
-  var clash = copy book.clues, run = clash.size / 2
+  var clash = copy clues, run = clash.size / 2
   while run > 1 {
     drop_runs(book, edit clash, run)
     run /= 2

@@ -1,9 +1,11 @@
 import cli
 import io
+import ./book { Book }
 import ./checker
 import ./notes { BadNotes }
-import ./overruns
+import ./overruns { Overrun }
 import ./report
+import ./sheet
 
 // Checks a manuscript's weekdays, ages and elapsed times against the calendar. Prints the dates
 // that are still possible, or some clues that cannot all be true. NOTES is a file like this one,
@@ -16,10 +18,16 @@ import ./report
 //   p. 12: the wedding is on a Saturday in June, when Ada is nineteen
 //   p. 40: the fire is a few weeks before the wedding
 //
+// --queries takes the clues by page, and keeps each that can be true with those kept so far. It
+// prints a query for each of the others, and then the dates that the kept clues leave. Mark a line
+// as sure with "p. 12!:" to have it taken first, or as doubtful with "p. 3?:" to have it taken
+// last.
+//
 // Exits with 0 if the clues fit, 1 if they clash, and 2 if they couldn't be checked.
 data Options {
   notes: cli.FileOrDash,
-  all: Bool,  // list every range, however many there are
+  all: Bool,      // list every range, however many there are
+  queries: Bool,  // query every clue that clashes, and set it aside
 }
 
 Options is cli.Cli { notes as "NOTES" }
@@ -41,12 +49,33 @@ fn main() -> u8 {
   }
 
   // Apart from --help, an exit code of 0 or 1 is that book's verdict, and its report was printed.
-  claim result == 2 or cli.read<Options> failed _ or any checker.check(book) returned verdict {
-    result == (if verdict is :clash(_) { 1 } else { 0 })
-      and any report.write(reported, shown, _) returned text {
-        reported == book and shown == verdict and io.printed() == text.bytes
-      }
+  claim result == 2
+    or any cli.read<Options>(_, _, _, _, _) returned given { given.queries }
+    or cli.read<Options> failed _
+    or any checker.check(book) returned verdict {
+      result == (if verdict is :clash(_) { 1 } else { 0 })
+        and any report.write(reported, shown, _) returned text {
+          reported == book and shown == verdict and io.printed() == text.bytes
+        }
+    }
+
+  // With --queries, they say whether the notes' sheet has a query, and it was printed.
+  claim before sheet.draw_up(book) {
+    any notes.read_book(_) returned read { read == book }
   }
+
+  claim before report.write_sheet(_, lists_all) {
+    any cli.read<Options>(_, _, _, _, _) returned given { given.all == lists_all }
+  }
+
+  claim result == 2
+    or not any cli.read<Options>(_, _, _, _, _) returned given { given.queries }
+    or any sheet.draw_up(_) returned drawn {
+      result == (if drawn.queries.is_empty() { 0 } else { 1 })
+        and any report.write_sheet(shown, _) returned text {
+          shown == drawn and io.printed() == text.bytes
+        }
+    }
 
   options = cli.read<Options>("timeline") catch e { return cli.report(e) }
   bytes = io.reader_or_stdin(options.notes.path()).read_all() catch e {
@@ -59,18 +88,32 @@ fn main() -> u8 {
     return 2
   }
 
-  verdict = checker.check(book)
-  if overruns.find(book, verdict) is some(overrun) {
-    io.print_error("timeline: {overrun.reason}")
-    if overrun.advice(book) is some(advice) { io.print_error("timeline: {advice}") }
-    return 2
+  if options.queries {
+    drawn = sheet.draw_up(book) catch overrun { return refuse(book, overrun, with_queries: true) }
+    return print_report(report.write_sheet(drawn, options.all), not drawn.queries.is_empty())
   }
 
-  io.write_stdout(report.write(book, verdict, options.all)) catch e {
+  verdict = checker.check(book)
+  if overruns.find(book, verdict) is some(overrun) {
+    return refuse(book, overrun, with_queries: false)
+  }
+
+  print_report(report.write(book, verdict, options.all), verdict is :clash(_))
+}
+
+// These two return the exit code.
+fn print_report(text: Str, has_clash: Bool) -> u8 {
+  io.write_stdout(text) catch e {
     return io.report(2, "timeline: the report is incomplete: {e}")
   }
 
-  if verdict is :clash(_) { 1 } else { 0 }
+  if has_clash { 1 } else { 0 }
+}
+
+fn refuse(book: Book, overrun: Overrun, with_queries: Bool) -> u8 {
+  io.print_error("timeline: {overrun.reason}")
+  if overrun.advice(book, with_queries) is some(advice) { io.print_error("timeline: {advice}") }
+  2
 }
 
 fn print_mistakes(bad: BadNotes) {

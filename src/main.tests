@@ -277,3 +277,109 @@ test "a book at either end gets its answer from mid-calendar, or needs a birth o
     expect not outcomes.has((2, 2))
   })
 }
+
+// ---- Queries
+
+test "with no query, --queries prints the usual report" with scenarios {
+  thirteenths = "years: 1912\nscene: the fire\np. 1?: the fire is on the 13th"
+  input = each(example.utf8_lossy(), thirteenths, "years: 1912")
+  all = each("", "--all ")
+  with_tool(() => {
+    usual = run_command("{all}-", input: input)
+    expect usual.exit_code == 0 and run_command("{all}--queries -", input: input) == usual
+  })
+}
+
+test "queries, and what each is against, are listed by page whatever their marks" with scenarios {
+  input = """
+    years: 1912
+    scenes: the fire
+    p. 9!: the fire is on a Monday, on a Friday
+    p. 5: the fire is in June, on the 3rd
+    p. 2?: the fire is after 1912
+    p. 5?: the fire is in May
+    p. 1: the fire is in June, on the 4th
+    """
+  with_tool(() => {
+    printed = run_command("--queries -", input: input)
+    expect printed.exit_code == 1
+    expect printed.stdout.lines().filter(line => line.contains("[line")) == [
+      "Query 1: p. 1: the fire is on the 4th [line 7]",
+      "  against p. 1: the fire is in June [line 7]",
+      "  against p. 9: the fire is on a Monday [line 3]",
+      "Query 2: p. 2: the fire is after 1912 [line 5]",
+      "Query 3: p. 5: the fire is in May [line 6]",
+      "  against p. 5: the fire is in June [line 4]",
+      "Query 4: p. 9: the fire is on a Friday [line 3]",
+      "  against p. 9: the fire is on a Monday [line 3]",
+    ]
+
+    expect printed.stdout.starts_with("With every scene in 1912, 4 queries in 8 clues.\n\n")
+    expect printed.stdout.ends_with("""
+
+
+      With the queried clues set aside:
+      No clash in 4 clues.
+
+      the fire: 1 possible day
+        Mon 3 Jun 1912
+
+      """)
+  })
+}
+
+test "--queries refuses unreadable notes as usual" with scenarios {
+  input =
+    "years: 1912\nscene: the fire\np. 1: the fire is in May, in June\np. 2!: the fier is in May"
+  with_tool(() => {
+    usual = run_command("-", input: input)
+    expect usual.exit_code == 2 and run_command("--queries -", input: input) == usual
+  })
+}
+
+test "there's no sheet if the kept clues or a clash need a birth outside the calendar"
+    with scenarios {
+  (years, clue, stderr) = each(
+    ("0030 to 0060", "Pilate is 45 at the trial", too_early + move_later),
+    ("0033", "Pilate is 45 at the trial", too_early + move_later),
+    ("9999", "Pilate was born 2 years after the trial", too_late + move_earlier),
+    ("9990", "Pilate was born at least 3400 days after the trial", too_late + move_earlier),
+
+    // Moving these would bring the first clash to light, but still give no sheet.
+    ("1912", "Pilate is 10000 at the trial", "{too_early}"),
+    ("0001 to 9000", "Pilate is 5000 at the trial", "{too_early}"),
+  )
+
+  input = """
+    years: {years}
+    scenes: the trial
+    people: Pilate
+    p. 1: the trial is on a Friday
+    p. 2: the trial is on a Monday
+    p. 3: {clue}
+    """
+  with_tool(() => {
+    expect run_command("--queries -", input: input) == CommandResult { exit_code: 2, stderr }
+  })
+}
+
+test "a queried clue's birth outside the calendar is no reason to refuse a real clash"
+    with scenarios {
+  input = """
+    years: 0030 to 0060
+    scenes: the trial
+    people: Pilate
+    p. 1: Pilate is 20 at the trial
+    p. 2: Pilate is 45 at the trial
+    """
+  with_tool(() => {
+    expect run_command("--queries -", input: input).exit_code == 1
+  })
+}
+
+test "the help explains --queries and the marks" with scenarios {
+  with_tool(() => {
+    help = run_command("--help").stdout
+    expect ["--queries", "p. 12!:", "p. 3?:"].all(words => help.contains(words))
+  })
+}

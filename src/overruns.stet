@@ -6,6 +6,7 @@ import ./calendar { Day, Year, cycle, far_ahead, last_day, long_ago, margin }
 import ./checker { Verdict }
 import ./day_set { Range, whole_calendar }
 import ./facts { Fact, earlier_of, holds_when_mixed, later_of }
+import ./queries { Query }
 import ./solver { Network }
 
 pub table Overrun | reason: Str {
@@ -42,6 +43,15 @@ pub fn find(book: Book, verdict: Verdict) -> Overrun? {
     :dates(dates) if loses_late_days(book, dates) => :late
     :dates(_) => none
   }
+}
+
+// Returns none if each query's clash stands.
+pub fn find_in_queries(book: Book, found: [Query]) -> Overrun? {
+  for query in found {
+    if find(book, :clash(query.clash)) is some(overrun) { return overrun }
+  }
+
+  none
 }
 
 fn network_of(book: Book, bounds: Range) -> Network {
@@ -146,19 +156,25 @@ fn reach(book: Book, fact: Fact) -> Int {
 // ---- Moving the book
 
 // Says how to move the book, if a move has been tried that leaves no overrun.
-pub fn Overrun.advice(self, book: Book) -> Str? {
+pub fn Overrun.advice(self, book: Book, with_queries: Bool = false) -> Str? {
   match self {
-    :early if fits_if_moved(book, 1, 9999 / 400) =>
+    :early if fits_if_moved(book, 1, 9999 / 400, with_queries) =>
       "it repeats every 400 years, so add 400, or a multiple of it, to all of your years"
-    :late if fits_if_moved(book, -9999 / 400, -1) =>
+    :late if fits_if_moved(book, -9999 / 400, -1, with_queries) =>
       "it repeats every 400 years, so subtract 400, or a multiple of it, from all of your years"
     :early | :late | :unknown => none
   }
 }
 
-fn fits_if_moved(book: Book, least_cycles: Int, most_cycles: Int) -> Bool {
+fn fits_if_moved(book: Book, least_cycles: Int, most_cycles: Int, with_queries: Bool) -> Bool {
   for cycles in least_cycles..=most_cycles {
-    moved = moved_book(book, cycles) else continue
+    var moved = moved_book(book, cycles) else continue
+    if with_queries {
+      sorted = queries.sort_out(moved)
+      if find_in_queries(moved, sorted.queries) is not none { continue }
+      moved = sorted.kept
+    }
+
     if loses_early_days(moved) { continue }
     verdict = checker.check(moved)
     if find(moved, verdict) is none { return true }

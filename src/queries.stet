@@ -19,7 +19,7 @@ pub fn sort_out(book: Book) -> Sorted {
     if checker.can_all_be_true(book, tried) {
       kept = tried
     } else {
-      queries.push(Query { clue, clash: checker.find_clash(Book { ..book, clues: tried }) })
+      queries.push(Query { clue, clash: checker.find_clash(book, tried) })
     }
   }
 

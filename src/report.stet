@@ -1,4 +1,4 @@
-// Words a verdict for the editor.
+// Words a verdict or a sheet of queries for the editor.
 
 import printf
 import time
@@ -7,17 +7,51 @@ import ./calendar { Day }
 import ./checker { Verdict }
 import ./day_set { Range, are_in_order }
 import ./listing { Listing, Run }
+import ./queries { Query }
+import ./sheet { Sheet }
 
 pub fn write(book: Book, verdict: Verdict, lists_all: Bool) -> Text {
   proved require if verdict is :dates(dates) {
     every ranges in dates { are_in_order(ranges) }
   }
 
-  lines = match verdict {
+  text_of(match verdict {
     :dates(dates) => date_lines(book, dates, lists_all)
     :clash(clues) => clash_lines(book.years, clues)
+  })
+}
+
+pub fn write_sheet(sheet: Sheet, lists_all: Bool) -> Text {
+  proved require every ranges in sheet.dates { are_in_order(ranges) }
+
+  dates = date_lines(sheet.kept, sheet.dates, lists_all)
+  if sheet.queries.is_empty() { return text_of(dates) }
+
+  query_count = sheet.queries.size.with_noun("query", "queries")
+  clue_count = (sheet.kept.clues.size + sheet.queries.size).with_noun("clue")
+  var lines: List<Text> = ["{setting(sheet.kept.years)}, {query_count} in {clue_count}.", ""]
+  for at, query in sheet.queries.sorted_by(query => place_of(query.clue)) {
+    lines.extend(query_lines(at + 1, query))
+    lines.push("")
   }
 
+  lines.push("With the queried clues set aside:")
+  text_of(lines + dates)
+}
+
+fn query_lines(number: Int, query: Query) -> List<Text> {
+  var lines: List<Text> = ["Query {number}: {quote(query.clue)}"]
+  for clue in query.against().sorted_by(clue => place_of(clue)) {
+    lines.push("  against {quote(clue)}")
+  }
+
+  lines
+}
+
+// The clues on one line are taken in their sentence's order, which a stable sort keeps.
+fn place_of(clue: Clue) -> (Int, Int) { (clue.page, clue.line) }
+
+fn text_of(lines: [Text]) -> Text {
   lines.map(line => printf.replace_control_chars(line) + "\n").join("")
 }
 
@@ -30,25 +64,26 @@ fn clash_lines(years: Years, clues: [Clue]) -> List<Text> {
     any clue in clues { line == clue_line(clue) }
   }
 
-  setting = if years.first == years.last {
-    year_text(years.first)
-  } else {
-    "{year_text(years.first)} to {year_text(years.last)}"
-  }
-
   finding = if clues.size == 1 {
     "this clue cannot be true"
   } else {
     "these clues cannot all be true"
   }
 
-  var lines: List<Text> = ["With every scene in {setting}, {finding}:"]
+  var lines: List<Text> = ["{setting(years)}, {finding}:"]
   for clue in clues.sorted_by(clue => clue.page) { lines.push(clue_line(clue)) }
 
   lines
 }
 
-fn clue_line(clue: Clue) -> Text { "  p. {clue.page}: {clue.wording} [line {clue.line}]" }
+fn setting(years: Years) -> Text {
+  opening = "With every scene in {year_text(years.first)}"
+  if years.first == years.last { opening } else { "{opening} to {year_text(years.last)}" }
+}
+
+fn clue_line(clue: Clue) -> Text { "  {quote(clue)}" }
+
+fn quote(clue: Clue) -> Text { "p. {clue.page}: {clue.wording} [line {clue.line}]" }
 
 fn date_lines(book: Book, dates: [List<Range>], lists_all: Bool) -> List<Text> {
   proved require every ranges in dates { are_in_order(ranges) }
