@@ -1,0 +1,96 @@
+import ./helpers { day }
+import ./notes
+
+// Returns the suggestion for the last of these clues, when the others are kept.
+fn for_last(clues: [Str], years: Str = "1912 to 1913") -> Suggestion {
+  lines = clues.map(clue => "p. 1: {clue}").join("\n")
+  var book = notes.read_book("""
+    years: {years}
+    scenes: the fire, the ball
+    person: Ada
+    define the weekend: Saturday or Sunday
+    define a year: 360 to 370 days
+    {lines}
+    """)
+  expect checker.check(book) is :clash(_)
+  queried = book.clues.pop() else panic("no clue")
+  :dates(dates) = checker.check(book) else panic("the kept clues clash")
+  suggest(book, dates, queried.fact)
+}
+
+test "weekdays could be any that the subject can have, from Monday on" {
+  queried = "the fire is {each("on a Saturday", "at the weekend")}"
+  expect for_last(["the fire is on a Friday or Monday", queried]) == :weekdays([:monday, :friday])
+  expect for_last(["the fire is from 4 June 1912 to 6 June 1912", queried])
+    == :weekdays([:tuesday, :wednesday, :thursday])
+}
+
+test "a range's weekdays run on over a weekend" {
+  expect for_last(["the fire is from 6 June 1912 to 11 June 1912", "the fire is on a Wednesday"])
+    == :weekdays([:monday, :tuesday, :thursday, :friday, :saturday, :sunday])
+}
+
+test "any other date could be any of the subject's days" {
+  queried = each("in May", "on the 31st", "before 1912", "on 30 February 1912")
+  expect for_last(["Ada was born in June 1912", "Ada was born {queried}"])
+    == :days([Range { first: day("1912-06-01"), last: day("1912-06-30") }])
+}
+
+test "an age could be the nearest possible on each side" {
+  born = "Ada was born on 29 February 1896"
+  expect for_last([born, "Ada is 10 to 12 at the fire"]) == :nearest(:age, [15])
+  expect for_last([born, "Ada is at least 3652058 at the fire"]) == :nearest(:age, [17])
+  expect for_last([
+    "Ada was born on 29 February",
+    "the fire is on 1 March 1912",
+    "Ada is 17 to 19 at the fire",
+  ]) == :nearest(:age, [16, 20])
+}
+
+test "an age is negative before the birth" {
+  expect for_last(["Ada was born after the fire", "Ada is {each(0, 30)} at the fire"])
+    == :nearest(:age, [-1])
+}
+
+test "a time in days could be the nearest possible on each side" {
+  weekdays: List<Str> = ["the fire is on a Saturday", "the ball is on a Friday"]
+  expect for_last(weekdays + ["the ball is 7 to 12 days after the fire"])
+    == :nearest(:days, [6, 13])
+  expect for_last(weekdays + ["the ball is on the same day as the fire"])
+    == :nearest(:days, [-1, 6])
+  expect for_last(weekdays + ["the ball is a fortnight before the fire"])
+    == :nearest(:days, [-15, -8])
+}
+
+test "an order has only one side" {
+  expect for_last(["the fire is after the ball", "the fire is before the ball"])
+    == :nearest(:days, [1])
+  expect for_last(["the fire is {each("before", "after")} the fire"]) == :nearest(:days, [0])
+}
+
+test "a defined phrase goes by its definition's unit" {
+  expect for_last(["the ball is 9 days after the fire", "the ball is a year after the fire"])
+    == :nearest(:days, [9])
+}
+
+test "a time in months could be the nearest one-month range, which includes its ends" {
+  dates: List<Str> = ["the fire is on 15 January 1912", "the ball is on 15 June 1912"]
+  expect for_last(dates + ["the ball is {each(0, 3, 4)} months after the fire"])
+    == :nearest(:months, [4])
+  expect for_last(dates + ["the ball is {each(6, 7)} months after the fire"])
+    == :nearest(:months, [5])
+  expect for_last(dates + ["the fire is 2 years after the ball"]) == :nearest(:months, [-5])
+  expect for_last([
+    "the fire is in June",
+    "the ball is in June",
+    "the ball is 5 months after the fire",
+  ]) == :nearest(:months, [0, 11])
+}
+
+test "the nearest may be a whole calendar away" {
+  ends: List<Str> = ["the fire is on 1 January 0001", "the ball is on 31 December 9999"]
+  expect for_last(ends + ["the ball is 3652058 days before the fire"], "0001 to 9999")
+    == :nearest(:days, [last_day])
+  expect for_last(ends + ["the fire is 3652058 years after the ball"], "0001 to 9999")
+    == :nearest(:months, [-9999 * 12])
+}
