@@ -19,9 +19,9 @@ import ./sheet
 //   p. 40: the fire is a few weeks before the wedding
 //
 // --queries takes the clues by page, and keeps each that can be true with those kept so far. It
-// prints a query for each of the others, and then the dates that the kept clues leave. Mark a line
-// as sure with "p. 12!:" to have it taken first, or as doubtful with "p. 3?:" to have it taken
-// last.
+// prints a query with a suggestion for each of the others, and then the dates that the kept clues
+// leave. Mark a line as sure with "p. 12!:" to have it taken first, or as doubtful with "p. 3?:"
+// to have it taken last. Marks change nothing without --queries.
 //
 // Exits with 0 if the clues fit, 1 if they clash, and 2 if they couldn't be checked.
 data Options {
@@ -71,7 +71,7 @@ fn main() -> u8 {
   claim result == 2
     or not any cli.read<Options>(_, _, _, _, _) returned given { given.queries }
     or any sheet.draw_up(_) returned drawn {
-      result == (if drawn.queries.is_empty() { 0 } else { 1 })
+      result == (if drawn.entries.is_empty() { 0 } else { 1 })
         and any report.write_sheet(shown, _) returned text {
           shown == drawn and io.printed() == text.bytes
         }
@@ -90,7 +90,7 @@ fn main() -> u8 {
 
   if options.queries {
     drawn = sheet.draw_up(book) catch overrun { return refuse(book, overrun, with_queries: true) }
-    return print_report(report.write_sheet(drawn, options.all), not drawn.queries.is_empty())
+    return print_report(report.write_sheet(drawn, options.all), not drawn.entries.is_empty())
   }
 
   verdict = checker.check(book)

@@ -280,6 +280,253 @@ test "a book at either end gets its answer from mid-calendar, or needs a birth o
 
 // ---- Queries
 
+fn prints_sheet(input: Str, stdout: Str) {
+  with_tool(() => {
+    expect run_command("--queries -", input: input) == CommandResult { exit_code: 1, stdout }
+  })
+}
+
+test "a weekday could be another" with scenarios {
+  input = """
+    years: 1912 to 1913
+    scenes: the fire, the wedding, the inquest
+    people: Ada
+    define a few weeks: 2 to 5 weeks
+    p. 3: Ada was born on 20 June 1893
+    p. 12: the wedding is on a Saturday in June, three weeks after the fire, when Ada is nineteen
+    p. 47: the inquest is on a Monday, a few weeks after the fire
+    p. 88: the fire is on a Sunday in 1912
+    """
+  stdout = """
+    With every scene in 1912 to 1913, 1 query in 9 clues.
+
+    Query 1: p. 88: the fire is on a Sunday [line 8]
+      against p. 12: the wedding is on a Saturday [line 6]
+      against p. 12: the wedding is three weeks after the fire [line 6]
+      could be: Saturday
+
+    With the queried clues set aside:
+    No clash in 8 clues.
+
+    the fire: 2 possible days
+      Saturdays from 1 Jun 1912 to 8 Jun 1912
+
+    the wedding: 2 possible days
+      Saturdays from 22 Jun 1912 to 29 Jun 1912
+
+    the inquest: 4 possible days
+      Mondays from 17 Jun 1912 to 8 Jul 1912
+
+    Ada's birth: 1 possible day
+      Tue 20 Jun 1893
+
+    """
+  prints_sheet(input, stdout)
+}
+
+test "each wrong age is queried" with scenarios {
+  input = """
+    years: 1912 to 1912
+    scenes: the wedding, the ball
+    people: Ada
+    p. 3: Ada was born in 1883
+    p. 12: the wedding is on 15 June 1912
+    p. 12: Ada is nineteen at the wedding
+    p. 60: the ball is on 31 December 1912
+    p. 61: Ada is twenty at the ball
+    """
+  stdout = """
+    With every scene in 1912, 2 queries in 5 clues.
+
+    Query 1: p. 12: Ada is nineteen at the wedding [line 6]
+      against p. 3: Ada was born in 1883 [line 4]
+      could be: aged 28
+
+    Query 2: p. 61: Ada is twenty at the ball [line 8]
+      against p. 3: Ada was born in 1883 [line 4]
+      could be: aged 29
+
+    With the queried clues set aside:
+    No clash in 3 clues.
+
+    the wedding: 1 possible day
+      Sat 15 Jun 1912
+
+    the ball: 1 possible day
+      Tue 31 Dec 1912
+
+    Ada's birth: 365 possible days
+      Mon 1 Jan 1883 to Mon 31 Dec 1883
+
+    """
+  prints_sheet(input, stdout)
+}
+
+test "a doubtful date gives way to later pages" with scenarios {
+  input = """
+    years: 1912 to 1912
+    scenes: the wedding, the ball
+    people: Ada
+    p. 3?: Ada was born in 1883
+    p. 12: the wedding is on 15 June 1912
+    p. 12: Ada is nineteen at the wedding
+    p. 60: the ball is on 31 December 1912
+    p. 61: Ada was born on a Sunday in June
+    """
+  stdout = """
+    With every scene in 1912, 1 query in 6 clues.
+
+    Query 1: p. 3: Ada was born in 1883 [line 4]
+      against p. 12: Ada is nineteen at the wedding [line 6]
+      could be: 4 possible days
+        Sundays from 19 Jun 1892 to 26 Jun 1892
+        Sundays from 4 Jun 1893 to 11 Jun 1893
+
+    With the queried clues set aside:
+    No clash in 5 clues.
+
+    the wedding: 1 possible day
+      Sat 15 Jun 1912
+
+    the ball: 1 possible day
+      Tue 31 Dec 1912
+
+    Ada's birth: 4 possible days
+      Sundays from 19 Jun 1892 to 26 Jun 1892
+      Sundays from 4 Jun 1893 to 11 Jun 1893
+
+    """
+  prints_sheet(input, stdout)
+}
+
+test "a date that never was, and a time in days" with scenarios {
+  input = """
+    years: 1912 to 1912
+    scenes: the ball, the funeral
+    p. 170: the funeral is on a Friday, ten days after the ball
+    p. 9: the ball is on a Saturday
+    p. 200: the ball is in June
+    p. 201: the funeral is in June
+    p. 30: the ball is on 31 June
+    """
+  stdout = """
+    With every scene in 1912, 2 queries in 6 clues.
+
+    Query 1: p. 30: the ball is on 31 June [line 7]
+      could be: 5 possible days
+        Saturdays from 1 Jun 1912 to 29 Jun 1912
+
+    Query 2: p. 170: the funeral is ten days after the ball [line 3]
+      against p. 9: the ball is on a Saturday [line 4]
+      against p. 170: the funeral is on a Friday [line 3]
+      could be: 6 days after or 13 days after
+
+    With the queried clues set aside:
+    No clash in 4 clues.
+
+    the ball: 5 possible days
+      Saturdays from 1 Jun 1912 to 29 Jun 1912
+
+    the funeral: 4 possible days
+      Fridays from 7 Jun 1912 to 28 Jun 1912
+
+    """
+  prints_sheet(input, stdout)
+}
+
+test "sure clues come first, and can be queried" with scenarios {
+  input = """
+    years: 1912 to 1913
+    scenes: the wedding, the sailing
+    p. 12: the wedding is on 15 June 1912
+    p. 20: the sailing is at least a year after the wedding
+    p. 190!: the sailing is on 10 April 1913
+    p. 195!: the sailing is on a Monday
+    """
+  stdout = """
+    With every scene in 1912 to 1913, 2 queries in 4 clues.
+
+    Query 1: p. 20: the sailing is at least a year after the wedding [line 4]
+      against p. 12: the wedding is on 15 June 1912 [line 3]
+      against p. 190: the sailing is on 10 April 1913 [line 5]
+      could be: 9 to 10 months after
+
+    Query 2: p. 195: the sailing is on a Monday [line 6]
+      against p. 190: the sailing is on 10 April 1913 [line 5]
+      could be: Thursday
+
+    With the queried clues set aside:
+    No clash in 2 clues.
+
+    the wedding: 1 possible day
+      Sat 15 Jun 1912
+
+    the sailing: 1 possible day
+      Thu 10 Apr 1913
+
+    """
+  prints_sheet(input, stdout)
+}
+
+test "an order could be the same day, and a person not yet born" with scenarios {
+  input = """
+    years: 1912 to 1912
+    scenes: the fire, the flight
+    people: Tom
+    p. 1: Tom was born in 1913
+    p. 2: the fire is on 1 June 1912
+    p. 3: the flight is at most 3 days before the fire
+    p. 4: the flight is after the fire, when Tom is two
+    """
+  stdout = """
+    With every scene in 1912, 2 queries in 5 clues.
+
+    Query 1: p. 4: the flight is after the fire [line 7]
+      against p. 3: the flight is at most 3 days before the fire [line 6]
+      could be: the same day
+
+    Query 2: p. 4: the flight is when Tom is two [line 7]
+      against p. 1: Tom was born in 1913 [line 4]
+      could be: not yet born
+
+    With the queried clues set aside:
+    No clash in 3 clues.
+
+    the fire: 1 possible day
+      Sat 1 Jun 1912
+
+    the flight: 4 possible days
+      Wed 29 May 1912 to Sat 1 Jun 1912
+
+    Tom's birth: 365 possible days
+      Wed 1 Jan 1913 to Wed 31 Dec 1913
+
+    """
+  prints_sheet(input, stdout)
+}
+
+test "a suggestion's days are summed up unless --all is given" with scenarios {
+  input = "years: 1912\nscene: the fire\np. 1: the fire is on the 13th, on the 14th"
+  rest =
+    "\n    and 4 of the days from Fri 13 Sep 1912 to Fri 13 Dec 1912 (--all lists them)\n\nWith"
+  with_tool(() => {
+    short = run_command("--queries -", input: input).stdout
+    expect short.contains("\n  could be: 12 possible days\n    Sat 13 Jan 1912\n")
+    expect short.contains(rest)
+    long = run_command("--queries --all -", input: input).stdout
+    expect long.contains("\n    Fri 13 Dec 1912\n\nWith")
+      and long.ends_with("\n  Fri 13 Dec 1912\n")
+  })
+}
+
+test "a name can't send commands to the terminal from a sheet" with scenarios {
+  input = "years: 1912\nscene: \u{1b}[2J\np. 1: \u{1b}[2J is in May, in June"
+  with_tool(() => {
+    printed = run_command("--queries -", input: input)
+    expect printed.exit_code == 1 and not printed.stdout.contains("\u{1b}")
+  })
+}
+
 test "with no query, --queries prints the usual report" with scenarios {
   thirteenths = "years: 1912\nscene: the fire\np. 1?: the fire is on the 13th"
   input = each(example.utf8_lossy(), thirteenths, "years: 1912")

@@ -3,12 +3,13 @@
 import printf
 import time
 import ./book { Book, Clue, Years }
-import ./calendar { Day }
+import ./calendar { Day, Weekday }
 import ./checker { Verdict }
 import ./day_set { Range, are_in_order }
 import ./listing { Listing, Run }
 import ./queries { Query }
 import ./sheet { Sheet }
+import ./suggestions { Scale, Suggestion }
 
 pub fn write(book: Book, verdict: Verdict, lists_all: Bool) -> Text {
   proved require if verdict is :dates(dates) {
@@ -25,13 +26,14 @@ pub fn write_sheet(sheet: Sheet, lists_all: Bool) -> Text {
   proved require every ranges in sheet.dates { are_in_order(ranges) }
 
   dates = date_lines(sheet.kept, sheet.dates, lists_all)
-  if sheet.queries.is_empty() { return text_of(dates) }
+  if sheet.entries.is_empty() { return text_of(dates) }
 
-  query_count = sheet.queries.size.with_noun("query", "queries")
-  clue_count = (sheet.kept.clues.size + sheet.queries.size).with_noun("clue")
+  query_count = sheet.entries.size.with_noun("query", "queries")
+  clue_count = (sheet.kept.clues.size + sheet.entries.size).with_noun("clue")
   var lines: List<Text> = ["{setting(sheet.kept.years)}, {query_count} in {clue_count}.", ""]
-  for at, query in sheet.queries.sorted_by(query => place_of(query.clue)) {
-    lines.extend(query_lines(at + 1, query))
+  for at, entry in sheet.entries.sorted_by(entry => place_of(entry.query.clue)) {
+    lines.extend(query_lines(at + 1, entry.query))
+    for line in suggestion_lines(entry.suggestion, lists_all) { lines.push("  {line}") }
     lines.push("")
   }
 
@@ -46,6 +48,29 @@ fn query_lines(number: Int, query: Query) -> List<Text> {
   }
 
   lines
+}
+
+fn suggestion_lines(suggestion: Suggestion, lists_all: Bool) -> List<Text> {
+  choices = match suggestion {
+    :days(ranges) => return paragraph("could be", Listing.of(ranges, lists_all))
+    :weekdays(weekdays) => weekdays.map(weekday => weekday_text(weekday))
+    :nearest(scale, steps) => steps.map(step => step_text(scale, step))
+  }
+
+  ["could be: {choices.join(" or ")}"]
+}
+
+// These numbers have no commas, so that they can be copied into the notes.
+table step_text(scale: Scale, step: Int) -> Text {
+  :days   | 0   => "the same day"
+  :days   | 1   => "1 day after"
+  :days   | -1  => "1 day before"
+  :days   | 2.. => "{step} days after"
+  :days   | _   => "{-step} days before"
+  :months | 0.. => "{step} to {step + 1} months after"
+  :months | _   => "{-step - 1} to {-step} months before"
+  :age    | 0.. => "aged {step}"
+  :age    | _   => "not yet born"
 }
 
 // The clues on one line are taken in their sentence's order, which a stable sort keeps.
@@ -150,7 +175,6 @@ fn date_text(day: Day) -> Text {
 
 fn year_text(year: Int) -> Text { year.zero_pad(4) }
 
-fn weekday_name(day: Day) -> Text {
-  name = calendar.weekday_of(day).name
-  name[..1].upper_ascii() + name[1..]
-}
+fn weekday_name(day: Day) -> Text { weekday_text(calendar.weekday_of(day)) }
+
+fn weekday_text(weekday: Weekday) -> Text { weekday.name[..1].upper_ascii() + weekday.name[1..] }

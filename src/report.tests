@@ -98,3 +98,18 @@ test "any days are read back from their report" (start: CalendarDay, steps: List
 test "lists around the length that's summed up, and far longer, are read back" {
   reads_back(List.filled_by(each(8, 9, 10, 2000), n => 700_000 + 3 * n), each(true, false))
 }
+
+test "a suggestion's choices are joined by \"or\", and their numbers have no commas" {
+  (suggestion, words) = each(
+    (Suggestion.weekdays([:monday, :friday, :sunday]), "Monday or Friday or Sunday"),
+    (Suggestion.nearest(:days, [-1, 1]), "1 day before or 1 day after"),
+    (Suggestion.nearest(:days, [-1200, 0]), "1200 days before or the same day"),
+    (Suggestion.nearest(:days, [-2, 1200]), "2 days before or 1200 days after"),
+    (Suggestion.nearest(:months, [-1, 0]), "0 to 1 months before or 0 to 1 months after"),
+    (Suggestion.nearest(:months, [-10, 999]), "9 to 10 months before or 999 to 1000 months after"),
+    (Suggestion.nearest(:age, [0, 1000]), "aged 0 or aged 1000"),
+    (Suggestion.nearest(:age, [-3, 2]), "not yet born or aged 2"),
+  )
+
+  expect suggestion_lines(suggestion, false) == ["could be: {words}"]
+}

@@ -5,9 +5,12 @@ import ./checker
 import ./day_set { Range }
 import ./overruns
 import ./queries { Query, Sorted }
+import ./suggestions { Suggestion, suggest }
+
+pub data Entry { query: Query, suggestion: Suggestion }
 
 // `dates` has the days that each event can be on in `kept`.
-pub data Sheet { queries: List<Query>, kept: Book, dates: List<List<Range>> }
+pub data Sheet { entries: List<Entry>, kept: Book, dates: List<List<Range>> }
 
 // Fails with an overrun if a birth outside the calendar would change the sheet.
 pub fn draw_up(book: Book) -> Sheet {
@@ -18,5 +21,6 @@ pub fn draw_up(book: Book) -> Sheet {
   if overruns.find(kept, verdict) is some(overrun) { fail overrun }
   :dates(dates) = verdict else panic("the kept clues can all be true")
 
-  Sheet { queries: found, kept, dates }
+  entries = found.map(query => Entry { query, suggestion: suggest(kept, dates, query.clue.fact) })
+  Sheet { entries, kept, dates }
 }
