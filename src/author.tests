@@ -47,7 +47,7 @@ pub fn plus(date: Date, count: Int, measure: Measure) -> Date {
   date.plus_months(count * measure.months)?.plus_days(count * measure.days) else panic("too far")
 }
 
-fn age_on(birth: Date, date: Date) -> Int {
+pub fn age_on(birth: Date, date: Date) -> Int {
   years = date.year - birth.year
   if date < plus(birth, years, :year) { years - 1 } else { years }
 }

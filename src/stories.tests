@@ -5,10 +5,12 @@
 import random { Rng }
 import time { Date }
 import ./author { Meaning, Part, one_of, plus }
+import ./book { Book }
 import ./checker
 import ./notes { BadNotes, Mistake }
 import ./reader
 import ./report
+import ./sheet
 
 const names: [Str; 3] = ["the fire", "the night before Ada is found", "Ada's birth"]
 const birth = 2
@@ -33,7 +35,8 @@ fn date_in(edit rng: Rng, year: Int) -> Date {
   if date.year == year { date } else { plus(date, 1, :year) }
 }
 
-fn made_up(seed: Int) -> Story {
+// Adds `slips` more sentences, each of which is about a slightly different timeline.
+fn made_up(seed: Int, slips: Int = 0) -> Story {
   var rng = random.new(seed)
   first = [1899, 1911, 1999, 300 + rng.below(9500)][rng.below(4)] + rng.below(2)
   last = first + rng.below(3)
@@ -45,7 +48,10 @@ fn made_up(seed: Int) -> Story {
     date_in(edit rng, last)
   }
 
-  born = if rng.below(2) == 0 {
+  // A slip about a newborn can be on either side of the birth.
+  born = if slips > 0 and rng.below(4) == 0 {
+    plus(night, rng.below(5) - 2, :day)
+  } else if rng.below(2) == 0 {
     plus(night, -rng.below(99), :year)
   } else {
     date_in(edit rng, first - 1 - rng.below(30))
@@ -64,6 +70,13 @@ fn made_up(seed: Int) -> Story {
   story.keep_near_the_truth(edit rng, rng.below(2))
   story.keep_near_the_truth(edit rng, birth)
   for _ in 0..1 + rng.below(3) { story.add_sentence(edit rng) }
+  for _ in 0..slips {
+    story.truth = [fire, night, born].map(date => {
+      plus(date, rng.below(5) - 2, author.Measure.all[rng.below(5)])
+    })
+
+    story.add_sentence(edit rng)
+  }
 
   for text in story.lines.flat_map(line => line.definitions)
       + ["years: {years}", "# p. 1: the fire is on 31 June", "", "define never used: 3 days"] {
@@ -165,21 +178,26 @@ fn Story.parts_about(self, edit rng: Rng, subject: Size) -> List<Part> {
   }
 }
 
-// Returns the days that each event is on, in the timelines that fit.
-fn Story.possible_days(self, clues: [Clue]) -> List<List<Date>> {
-  var found = List.filled(3, Set<Date>())
+fn Clue.is_true(self, timeline: [Date]) -> Bool { @meaning.is_true(timeline[@subject], timeline) }
+
+fn Story.timelines(self, clues: [Clue]) -> List<[Date; 3]> {
+  var found = List<[Date; 3]>()
   for fire in @days[0] {
     for night in @days[1] {
       for born in @days[birth] {
         timeline = [fire, night, born]
-        if clues.all(clue => clue.meaning.is_true(timeline[clue.subject], timeline)) {
-          for event, date in timeline { found[event].add(date) }
-        }
+        if clues.all(clue => clue.is_true(timeline)) { found.push(timeline) }
       }
     }
   }
 
-  found.map(days => days.keys().sorted())
+  found
+}
+
+// Returns the days that each event is on, in the timelines that fit.
+fn Story.possible_days(self, clues: [Clue]) -> List<List<Date>> {
+  timelines = @timelines(clues)
+  List.filled_by(3, event => Set.of(timelines.map(timeline => timeline[event])).keys().sorted())
 }
 
 // Finds the clue that a report's line quotes, which has to have the right page and line.
@@ -280,4 +298,176 @@ test "capitals, spacing and curly apostrophes change no fact" (seed: u32) {
   expect other.years == book.years
   expect other.clues.map(clue => (clue.page, clue.line, clue.fact))
     == book.clues.map(clue => (clue.page, clue.line, clue.fact))
+}
+
+// ---- Queries
+
+// `place` is a clue's page, line and place in its sentence. `quote` is how a sheet should give it.
+data Noted { group: Int, place: (Int, Int, Int), quote: Text, clue: Clue }
+
+// Marks some lines, and returns the clues in the order that they should be taken. Brute force
+// assumes the clues on page 0, so those are sure.
+fn Story.mark_lines(edit self, edit rng: Rng) -> List<Noted> {
+  var noted = List<Noted>()
+  for at, edit line in @lines {
+    if line.clues.is_empty() { continue }
+    group = if line.page == 0 { 0 } else { rng.below(3) }
+    line.text.insert("p. {line.page}".size, ["!", "", "?"][group])
+    for place, clue in line.clues {
+      quote = "p. {line.page}: {clue.wording} [line {at + 1}]"
+      noted.push(Noted { group, place: (line.page, at + 1, place), quote, clue })
+    }
+  }
+
+  noted.sorted_by(each => (each.group, each.place))
+}
+
+// Returns the choices that a sheet should give for a clue, or none if it should give days.
+fn choices_for(clue: Clue, timelines: [[Date; 3]]) -> List<Text>? {
+  match clue.meaning {
+    :weekdays(_) => reader.weekday_names
+      .filter(name => timelines.any(timeline => {
+        reader.weekday_names[timeline[clue.subject].weekday() - 1] == name
+      }))
+      .map(name => "{name}")
+    :day_of_month(_) | :season(_, _) | :period(_, _) => none
+    :age(person, amount) => {
+      ages = timelines.map(timeline => author.age_on(timeline[person], timeline[clue.subject]))
+      nearest(ages, age => age < amount.least)
+        .map(age => if age < 0 { "not yet born" } else { "aged {age}" })
+    }
+    :elapsed(anchor, direction, measure, amount) => {
+      pairs = Set.of(timelines.map(timeline => (timeline[anchor], timeline[clue.subject]))).keys()
+      near = direction * amount.least * (measure.days + measure.months)
+
+      // No possible distance is one that the clue allows, so its near end tells the sides apart.
+      if measure.days > 0 {
+        distances = pairs.map(((from, date)) => time.days_between(from, date))
+        return nearest(distances, days => days < near).map(days => days_text(days))
+      }
+
+      starts = pairs.flat_map(((from, date)) => month_ranges(from, date))
+      nearest(starts, start => start < near).map(start => months_text(start))
+    }
+  }
+}
+
+fn nearest(numbers: [Int], is_below: fn(Int) -> Bool) -> List<Int> {
+  [numbers.filter(n => is_below(n)).max(), numbers.filter(n => not is_below(n)).min()].filter_map(
+    n => n
+  )
+}
+
+// Returns where each one-month range starts that has `date` in it.
+fn month_ranges(from: Date, date: Date) -> List<Int> {
+  months = (date.year - from.year) * 12 + date.month - from.month
+  [months - 1, months].filter(n => plus(from, n, :month) <= date <= plus(from, n + 1, :month))
+}
+
+fn days_text(days: Int) -> Text {
+  if days == 0 { return "the same day" }
+  "{days.abs()} {if days.abs() == 1 { "day" } else { "days" }} {if days < 0 { "before" } else { "after" }}"
+}
+
+fn months_text(start: Int) -> Text {
+  (one, other) = (start.abs(), (start + 1).abs())
+  "{min(one, other)} to {max(one, other)} months {if start < 0 { "before" } else { "after" }}"
+}
+
+// Writes a suggestion as the editor would, in place of its clue.
+fn reworded(clue: Clue, choice: Str) -> Text {
+  subject = names[clue.subject]
+  match clue.meaning {
+    :elapsed(anchor, _, _, _) if choice == "the same day" =>
+      "{subject} is on the same day as {names[anchor]}"
+    :elapsed(anchor, _, _, _) => "{subject} is {choice} {names[anchor]}"
+    :age(_, _) if choice == "not yet born" => "{subject} is before Ada's birth"
+    :age(_, _) => "Ada is {choice.trim_prefix("aged ")} at {subject}"
+    else => "{subject} is on a {choice}"
+  }
+}
+
+// Returns the sheet.
+fn sheet_agrees_with_brute_force(seed: Int) -> Text {
+  var story = made_up(seed, slips: 4), rng = random.new(seed)
+  noted = story.mark_lines(edit rng)
+
+  // Each queried clue comes with those that were kept before it.
+  var timelines = story.timelines([]), kept = List<Noted>(), queried = List<(Noted, List<Noted>)>()
+  for next in noted {
+    if timelines.any(timeline => next.clue.is_true(timeline)) {
+      timelines.retain(timeline => next.clue.is_true(timeline))
+      kept.push(next)
+    } else {
+      queried.push((next, copy kept))
+    }
+  }
+
+  book = notes.read_book(notes_of(story.lines))
+  printed = report.write_sheet(sheet.draw_up(book), true)
+  kept_book = Book {
+    ..book,
+    clues: book.clues.filter(clue => kept.any(each => each.quote == quote_of(clue))),
+  }
+
+  usual = report.write(kept_book, checker.check(kept_book), true)
+  if queried.is_empty() {
+    expect printed == usual
+    return printed
+  }
+
+  (top, some(rest)) =
+    printed.cut_text("\n\nWith the queried clues set aside:\n") else panic("no dates")
+  expect rest == usual
+  paragraphs = top.split_text("\n\n")
+  count = queried.size.with_noun("query", "queries")
+  expect paragraphs[0] == "With every scene in {story.years}, {count} in {noted.size} clues."
+  expect paragraphs.size == 1 + queried.size
+  for at, (slip, earlier) in queried.sorted_by(((slip, _)) => slip.place) {
+    lines = paragraphs[1 + at].lines()
+    expect lines[0] == "Query {at + 1}: {slip.quote}"
+
+    // A clue that's written twice in one sentence is quoted once at most.
+    quotes = lines.filter_map(line => line.strip_prefix("  against "))
+    against =
+      quotes.map(quote => earlier.first_where(each => each.quote == quote) else panic("not kept"))
+    expect against.map(each => each.place).is_sorted()
+    expect story.timelines([slip.clue] + against.map(each => each.clue)).is_empty()
+
+    suggestion = lines[1 + quotes.size..].map(line => line[2..])
+    choices = choices_for(slip.clue, timelines) else {
+      days = Set.of(timelines.map(timeline => timeline[slip.clue.subject])).keys().sorted()
+      expect reader.read_paragraphs("\n\n{suggestion.join("\n")}")
+        == [reader.Paragraph { name: "could be", count: days.size, days, rest: none }]
+      continue
+    }
+
+    expect not choices.is_empty() and suggestion == ["could be: {choices.join(" or ")}"]
+    for choice in choices {
+      mended = notes.read_book("{notes_of(story.lines)}\np. 1: {reworded(slip.clue, choice)}")
+      expect checker.can_all_be_true(book, kept_book.clues + mended.clues.last_items(1))
+    }
+  }
+
+  printed
+}
+
+fn quote_of(clue: book.Clue) -> Text { "p. {clue.page}: {clue.wording} [line {clue.line}]" }
+
+test "any book's sheet agrees with brute force" (seed: u32) {
+  _ = sheet_agrees_with_brute_force(seed)
+}
+
+test "300 sheets agree with brute force, and have every kind of suggestion" {
+  set_time_limit(120s)
+  sheets = List.filled_by(300, seed => sheet_agrees_with_brute_force(seed))
+  suggestions = sheets.flat_map(
+    text => text.lines().filter(line => line.starts_with("  could be")).map(line => "{line}")
+  )
+  for words in [
+    "day or ", "possible days", "aged", "not yet born", "the same day", "days after or",
+    "days before", "months after", "months before",
+  ] {
+    expect suggestions.any(line => line.contains(words))
+  }
 }

@@ -1,3 +1,5 @@
+import time { Date }
+import ./author { plus }
 import ./helpers { day }
 import ./notes
 
@@ -93,4 +95,49 @@ test "the nearest may be a whole calendar away" {
     == :nearest(:days, [last_day])
   expect for_last(ends + ["the fire is 3652058 years after the ball"], "0001 to 9999")
     == :nearest(:months, [-9999 * 12])
+}
+
+// Scenes that come round now and then leave holes among the distances, with a side on each.
+table Habit | words: Str {
+  leap_day  | "on 29 February"
+  month_end | "on the 31st"
+  unlucky   | "on Friday the 13th"
+  new_year  | "from 30 December to 2 January"
+}
+
+fn Habit.days(self) -> List<Date> {
+  first = Date.of(1912, 1, 1) else panic("no such date")
+  first.through(plus(first, 730, :day)).filter(date => match self {
+    :leap_day => date.month == 2 and date.day == 29
+    :month_end => date.day == 31
+    :unlucky => date.day == 13 and date.weekday() == 5
+    :new_year => (date.month, date.day) is (12, 30 | 31) | (1, 1 | 2)
+  })
+}
+
+test "the nearest days and months on both sides agree with brute force" {
+  (fire, ball) = (each(Habit.all), each(Habit.all))
+  (first, second) = ("the fire is {fire.words}", "the ball is {ball.words}")
+  born = "Ada was born in 1900"  // Or she'd be tried on every day of the calendar.
+  pairs = fire.days().flat_map(from => ball.days().map(date => (from, date)))
+  distances = pairs.map(((from, date)) => time.days_between(from, date))
+  ranges = List.filled_by(50, n => n - 25).filter(start => pairs.any(((from, date)) => {
+    plus(from, start, :month) <= date <= plus(from, start + 1, :month)
+  }))
+
+  for count in -24..=24 {
+    side = if count < 0 { "before" } else { "after" }
+    days = count * 29
+    if not distances.has(days) {
+      sides = [distances.filter(n => n < days).max(), distances.filter(n => n > days).min()]
+      slip = "the ball is {days.abs()} days {side} the fire"
+      expect for_last([born, first, second, slip]) == :nearest(:days, sides.filter_map(n => n))
+    }
+
+    if not pairs.any(((from, date)) => date == plus(from, count, :month)) {
+      sides = [ranges.filter(n => n < count).max(), ranges.filter(n => n >= count).min()]
+      slip = "the ball is {count.abs()} months {side} the fire"
+      expect for_last([born, first, second, slip]) == :nearest(:months, sides.filter_map(n => n))
+    }
+  }
 }
