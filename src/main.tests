@@ -540,11 +540,11 @@ test "with no query, --queries prints the usual report" with scenarios {
 test "queries, and what each is against, are listed by page whatever their marks" with scenarios {
   input = """
     years: 1912
-    scenes: the fire
+    scenes: the fire, the ball
     p. 9!: the fire is on a Monday, on a Friday
-    p. 5: the fire is in June, on the 3rd
+    p. 5: the ball is in June, on the 3rd
     p. 2?: the fire is after 1912
-    p. 5?: the fire is in May
+    p. 5?: the ball is in May
     p. 1: the fire is in June, on the 4th
     """
   with_tool(() => {
@@ -555,8 +555,8 @@ test "queries, and what each is against, are listed by page whatever their marks
       "  against p. 1: the fire is in June [line 7]",
       "  against p. 9: the fire is on a Monday [line 3]",
       "Query 2: p. 2: the fire is after 1912 [line 5]",
-      "Query 3: p. 5: the fire is in May [line 6]",
-      "  against p. 5: the fire is in June [line 4]",
+      "Query 3: p. 5: the ball is in May [line 6]",
+      "  against p. 5: the ball is in June [line 4]",
       "Query 4: p. 9: the fire is on a Friday [line 3]",
       "  against p. 9: the fire is on a Monday [line 3]",
     ]
@@ -568,7 +568,10 @@ test "queries, and what each is against, are listed by page whatever their marks
       With the queried clues set aside:
       No clash in 4 clues.
 
-      the fire: 1 possible day
+      the fire: 4 possible days
+        Mondays from 3 Jun 1912 to 24 Jun 1912
+
+      the ball: 1 possible day
         Mon 3 Jun 1912
 
       """)

@@ -2,6 +2,7 @@
 
 import ./book { Book, Clue }
 import ./checker
+import ./solver { Network }
 
 // `clash` has the queried clue and those that it's against, in the order that they were taken.
 pub data Query { clue: Clue, clash: List<Clue> }
@@ -19,11 +20,20 @@ pub fn sort_out(book: Book) -> Sorted {
     if checker.can_all_be_true(book, tried) {
       kept = tried
     } else {
-      queries.push(Query { clue, clash: checker.find_clash(book, tried) })
+      queries.push(Query { clue, clash: checker.find_clash(book, narrowed(book, tried)) })
     }
   }
 
   Sorted { kept: Book { ..book, clues: kept }, queries }
+}
+
+// Leaves out most of the clues that have no part in their clash. Finding that some clues still
+// clash is slow, and `find_clash` would do that for each run that it drops.
+fn narrowed(book: Book, clues: [Clue]) -> List<Clue> {
+  // The clues' facts come first, and then those for the book's years.
+  positions = Network.new(book.events.size, book.facts_with(clues)).suspects().list()
+  suspects = positions.filter_map(at => clues.get(at))
+  if checker.can_all_be_true(book, suspects) { copy clues } else { suspects }
 }
 
 pub fn Query.against(self) -> List<Clue> { @clash.filter(clue => clue != @clue) }

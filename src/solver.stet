@@ -4,6 +4,7 @@
 // as little as it must. That never passes a timeline that fits, so there's no need to backtrack:
 // either the facts all come to hold, or one can't be met and no timeline fits.
 
+import bitset { BitSet }
 import ./calendar { Day }
 import ./day_set { Range, whole_calendar }
 import ./facts { Fact, all_hold, holds_when_mixed, is_no_earlier, later_of }
@@ -177,4 +178,46 @@ pub fn Network.settle(
       }
     }
   }
+}
+
+// If no timeline fits, returns the positions of some facts that are enough to show it. It postpones
+// events as `settle` does, and keeps the facts that have brought each to its day.
+pub fn Network.suspects(self) -> BitSet {
+  event_count = @watchers.size
+  var days = List.filled(event_count, @bounds.first)
+  var causes = List.filled(event_count, BitSet.new())
+  var unchecked = Worklist.new(event_count)
+  for event in 0..event_count { unchecked.add(event) }
+
+  while unchecked.pop() is some(next) {
+    for at in @watchers[next] {
+      fact = @facts[at]
+      (first, second) = fact.events()
+      match fact.demand(days) {
+        :nothing => {}
+        :impossible => {
+          var found = BitSet.of([at])
+          found.add_all(causes[first])
+          found.add_all(causes[second])
+          return found
+        }
+        :postpone(event, until) => {
+          // A period's first day is the same whatever came before.
+          other = if event == first { second } else { first }
+          if fact is :falls(_, :period(_, _)) {
+            causes[event].clear()
+          } else if other != event {
+            causes[event] = causes[other]
+          }
+
+          causes[event].add(at)
+          if until > @bounds.last { return causes[event] }
+          days[event] = until
+          unchecked.add(event)
+        }
+      }
+    }
+  }
+
+  BitSet.new()
 }

@@ -1,3 +1,4 @@
+import random
 import ./helpers { day }
 
 fn earliest(event_count: Size, facts: List<Fact>) -> List<Day>? {
@@ -29,4 +30,43 @@ test "gaps that don't add up have no timeline" {
 
 test "an event can't follow itself" {
   expect earliest(1, [:falls(0, :period(0, 999)), days_after(0, 0, each(-1, 1))]) is none
+}
+
+test "the suspects leave out the facts that only moved events on the way" {
+  facts: List<Fact> = [
+    :falls(0, :period(5, 999)),
+    days_after(1, 0, 2),
+    :follows(1, 0, :elapsed(:days, 1, none)),
+    days_after(3, 1, 1),
+    :falls(1, :period(3, 2000)),
+    :follows(0, 1, :elapsed(:days, 0, none)),
+  ]
+
+  expect Network.new(4, facts).suspects().list() == [0, 1, 5]
+}
+
+fn made_up_fact(edit rng: random.Rng) -> Fact {
+  (event, anchor, least) = (rng.below(4), rng.below(4), rng.below(9) - 4)
+  match rng.below(7) {
+    0 => :falls(event, :weekdays([calendar.Weekday.all[rng.below(7)]]))
+    1 => :falls(event, :day_of_month(28 + rng.below(4)))
+    2 => :falls(event, :period(rng.below(500), 400 + rng.below(900)))
+    3 => :follows(event, anchor, :elapsed(:months, least, least + rng.below(3)))
+    4 => :follows(event, anchor, :age(rng.below(2), rng.below(2) + 1))
+    5 => :follows(event, anchor, :elapsed(:days, least, none))
+    else => :follows(event, anchor, :elapsed(:days, least * 9, least * 9 + rng.below(40)))
+  }
+}
+
+test "there are suspects just when no timeline fits, and then none fits them" (seed: u32) {
+  var rng = random.new(seed)
+  facts = List.filled_by(1 + rng.below(8), _ => made_up_fact(edit rng))
+  bounds = Range { first: 0, last: 1200 }
+  network = Network.new(4, facts, bounds)
+  suspects = network.suspects().list().map(at => facts[at])
+  if network.earliest_timeline() is none {
+    expect Network.new(4, suspects, bounds).earliest_timeline() is none
+  } else {
+    expect suspects.is_empty()
+  }
 }
