@@ -70,6 +70,7 @@ pub spec fn is_needed(book: Book, clues: [Clue], at: Int) -> Bool {
 pub fn find_clash(book: Book, clues: [Clue]) -> List<Clue> {
   proved require is_clash(book, clues)
   claim is_clash(book, result) and every at in 0..result.size { is_needed(book, result, at) }
+  claim every clue in result { clues.has(clue) }
 
   var clash = copy clues, run = clash.size / 2
   while run > 1 {
@@ -84,7 +85,7 @@ pub fn find_clash(book: Book, clues: [Clue]) -> List<Clue> {
 // Goes through `clash` once, and drops each run of this many clues that it can do without.
 fn drop_runs(book: Book, edit clash: List<Clue>, run: Size) {
   proved require is_clash(book, clash)
-  claim is_clash(book, clash)
+  claim is_clash(book, clash) and every clue in clash { (old clash).has(clue) }
   claim if run == 1 {
     every at in 0..clash.size { is_needed(book, clash, at) }
   }

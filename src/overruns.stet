@@ -47,7 +47,13 @@ pub fn find(book: Book, verdict: Verdict) -> Overrun? {
 
 // Returns none if each query's clash stands.
 pub fn find_in_queries(book: Book, found: [Query]) -> Overrun? {
-  for query in found {
+  claim if result is none {
+    every query in found { stands(book, query.clash) }
+  }
+
+  for done, query in found {
+    invariant every earlier in found[..done] { stands(book, earlier.clash) }
+
     if find(book, :clash(query.clash)) is some(overrun) { return overrun }
   }
 
@@ -209,6 +215,12 @@ fn moved_end(day: Int, cycles: Int) -> Int? {
 
 // ---- Lemmas
 
+// Whether a clash is still one with births outside the calendar, if it has a scene or a year in it.
+pub spec fn stands(book: Book, clues: [Clue]) -> Bool {
+  not has_a_date(book, clues)
+    or every timeline: List<Day> { not book.fits_anywhere(clues, timeline) }
+}
+
 spec fn has_a_date(book: Book, clues: [Clue]) -> Bool {
   any clue in clues {
     (first, second) = clue.fact.events()
@@ -237,7 +249,7 @@ spec fn has_scenes_last(book: Book, latest: [Day]) -> Bool {
 }
 
 // Whether a timeline in the calendar has every scene on the same day as this one does.
-spec fn can_be_brought_inside(book: Book, timeline: [Day]) -> Bool {
+pub spec fn can_be_brought_inside(book: Book, timeline: [Day]) -> Bool {
   any inside: List<Day> {
     book.fits(book.clues, inside) and every number, event in book.events {
       if event.kind is :scene { inside[number] == timeline[number] }

@@ -24,6 +24,9 @@ pub fn write(book: Book, verdict: Verdict, lists_all: Bool) -> Text {
 
 pub fn write_sheet(sheet: Sheet, lists_all: Bool) -> Text {
   proved require every ranges in sheet.dates { are_in_order(ranges) }
+  proved require every entry in sheet.entries {
+    if entry.suggestion is :days(ranges) { are_in_order(ranges) }
+  }
 
   dates = date_lines(sheet.kept, sheet.dates, lists_all)
   if sheet.entries.is_empty() { return text_of(dates) }
@@ -51,6 +54,8 @@ fn query_lines(number: Int, query: Query) -> List<Text> {
 }
 
 fn suggestion_lines(suggestion: Suggestion, lists_all: Bool) -> List<Text> {
+  proved require if suggestion is :days(ranges) { are_in_order(ranges) }
+
   choices = match suggestion {
     :days(ranges) => return paragraph("could be", Listing.of(ranges, lists_all))
     :weekdays(weekdays) => weekdays.map(weekday => weekday_text(weekday))

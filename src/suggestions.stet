@@ -1,11 +1,11 @@
 // Finds what a queried clue could say instead, and be true with all of the kept clues.
 
 import ./book { Book, Clue }
-import ./calendar { Weekday, last_day, weekday_of }
+import ./calendar { Day, Weekday, last_day, weekday_of }
 import ./checker
-import ./day_set { Range }
+import ./day_set { Range, are_in_order, covers }
 import ./facts { Fact }
-import ./gaps { Gap }
+import ./gaps { Gap, age_on, moved }
 
 pub type Suggestion =
   | weekdays(List<Weekday>)
@@ -19,8 +19,76 @@ pub type Scale = days | months | age
 // The time from `anchor` to `event`.
 data Distance { event: Size, anchor: Size, scale: Scale }
 
+// ---- What a suggestion says
+
+spec fn Scale.is_at(self, step: Int, anchor: Day, day: Day) -> Bool {
+  match self {
+    :days => day == anchor + step
+    :months => moved(anchor, step, :months) <= day <= moved(anchor, step + 1, :months)
+    :age => age_on(anchor, day) == step
+  }
+}
+
+spec fn can_be_on(kept: Book, event: Int, day: Day) -> Bool {
+  any timeline: List<Day> {
+    kept.fits(kept.clues, timeline) and timeline.get(event) == day
+  }
+}
+
+spec fn can_be_at(kept: Book, distance: Distance, step: Int) -> Bool {
+  any timeline: List<Day> {
+    kept.fits(kept.clues, timeline) and distance.is_at(step, timeline)
+  }
+}
+
+spec fn Distance.is_at(self, step: Int, timeline: [Day]) -> Bool {
+  @event < timeline.size
+    and @anchor < timeline.size
+    and @scale.is_at(step, timeline[@anchor], timeline[@event])
+}
+
+pub spec fn are_dates_of(kept: Book, dates: [List<Range>]) -> Bool {
+  dates.size == kept.events.size and every event, ranges in dates {
+    are_in_order(ranges) and every day: Day { covers(ranges, day) == can_be_on(kept, event, day) }
+  }
+}
+
+// Whether each choice fits all of the kept clues. No weekday or day that does is left out.
+pub spec fn fits_in_place(kept: Book, queried: Fact, suggestion: Suggestion) -> Bool {
+  (event, anchor) = queried.events()
+  match suggestion {
+    :weekdays(weekdays) => every weekday: Weekday {
+      weekdays.has(weekday)
+        == any day: Day { can_be_on(kept, event, day) and weekday_of(day) == weekday }
+    }
+    :days(ranges) => are_in_order(ranges)
+      and every day: Day { covers(ranges, day) == can_be_on(kept, event, day) }
+    :nearest(scale, steps) => every step in steps {
+      can_be_at(kept, Distance { event, anchor, scale }, step)
+    }
+  }
+}
+
+spec fn can_be_within(
+  kept: Book,
+  distance: Distance,
+  from: Int,
+  direction: Direction,
+  count: Int,
+) -> Bool {
+  any step: Int {
+    can_be_at(kept, distance, step)
+      and 0 <= (if direction is :later { step - from } else { from - step }) <= count
+  }
+}
+
+// ---- Finding one
+
 // `dates` has the days that each event can be on in `kept`.
 pub fn suggest(kept: Book, dates: [List<Range>], queried: Fact) -> Suggestion {
+  proved require are_dates_of(kept, dates)
+  claim fits_in_place(kept, queried, result)
+
   match queried {
     :falls(event, :weekdays(_)) => :weekdays(weekdays_in(dates[event]))
     :falls(event, _) => :days(dates[event])
@@ -42,11 +110,24 @@ pub fn suggest(kept: Book, dates: [List<Range>], queried: Fact) -> Suggestion {
 }
 
 fn weekdays_in(ranges: [Range]) -> List<Weekday> {
+  proved require are_in_order(ranges)
+  claim every weekday: Weekday {
+    result.has(weekday) == any day: Day { covers(ranges, day) and weekday_of(day) == weekday }
+  }
+
   Weekday.all.filter(weekday => ranges.any(range => has_weekday(range, weekday)))
 }
 
 fn has_weekday(range: Range, weekday: Weekday) -> Bool {
-  (Int(weekday) - Int(weekday_of(range.first))).floor_mod(7) <= range.last - range.first
+  claim result == any day: Day {
+    range.first <= day <= range.last and weekday_of(day) == weekday
+  }
+
+  for day in range.first..=range.last {
+    if weekday_of(day) == weekday { return true }
+  }
+
+  false
 }
 
 // Returns a gap's scale, and the steps just below and just above what it allows.
@@ -59,7 +140,14 @@ fn steps_beside(gap: Gap) -> (Scale, Int?, Int?) {
 }
 
 // Returns the gap that allows every step from `first` to `last`.
-pub fn Scale.gap(self, first: Int, last: Int) -> Gap {
+fn Scale.gap(self, first: Int, last: Int) -> Gap {
+  require first <= last
+  claim every anchor: Day, day: Day {
+    result.allows(anchor, day) == any step in first..=last { @is_at(step, anchor, day) }
+  } by {
+    steps_join_up(self, first, last, anchor, day)
+  }
+
   match self {
     :days => :elapsed(:days, first, last)
     :months => :elapsed(:months, first, last + 1)
@@ -72,10 +160,27 @@ type Direction = earlier | later
 // Returns the first possible step, going from `from` in this direction. Single steps can be
 // impossible between possible ones, so it asks about whole stretches that begin at `from`.
 fn nearest(kept: Book, distance: Distance, from: Int, direction: Direction) -> Int? {
+  claim if result is some(step) { can_be_at(kept, distance, step) }
+
+  // No step that's possible on that side is nearer.
+  claim every other: Int {
+    if can_be_at(kept, distance, other) {
+      match direction {
+        :earlier => other > from or (result is some(step) and other <= step <= from)
+        :later => other < from or (result is some(step) and from <= step <= other)
+      }
+    }
+  }
+
   // No two days are more steps apart than the calendar has days.
+  proof steps_are_few(kept, distance)
   var too_few = -1, enough = from.abs() + last_day + 1
   if not is_within(kept, distance, from, direction, enough) { return none }
   while too_few + 1 < enough {
+    invariant -1 <= too_few < enough
+    invariant can_be_within(kept, distance, from, direction, enough)
+    invariant not can_be_within(kept, distance, from, direction, too_few)
+
     middle = (too_few + enough) / 2
     if is_within(kept, distance, from, direction, middle) {
       enough = middle
@@ -89,6 +194,9 @@ fn nearest(kept: Book, distance: Distance, from: Int, direction: Direction) -> I
 
 // Whether the distance can be at `from`, or up to `count` steps on from there.
 fn is_within(kept: Book, distance: Distance, from: Int, direction: Direction, count: Int) -> Bool {
+  require count >= 0
+  claim result == can_be_within(kept, distance, from, direction, count)
+
   Distance { event, anchor, scale } = distance
   gap = if direction is :later {
     scale.gap(from, from + count)
@@ -98,4 +206,35 @@ fn is_within(kept: Book, distance: Distance, from: Int, direction: Direction, co
 
   tried = Clue { page: 0, line: 0, wording: "", fact: :follows(event, anchor, gap) }
   checker.can_all_be_true(kept, kept.clues + [tried])
+}
+
+// ---- Lemmas
+
+proof fn steps_join_up(scale: Scale, first: Int, last: Int, anchor: Day, day: Day) {
+  require first <= last
+  claim (any step in first..=last { scale.is_at(step, anchor, day) }) == match scale {
+    :days => first <= day - anchor <= last
+    :months => moved(anchor, first, :months) <= day <= moved(anchor, last + 1, :months)
+    :age => first <= age_on(anchor, day) <= last
+  }
+
+  decreases last - first
+
+  month = calendar.month_of(anchor)
+  calendar.months_are_in_order(month + first, month + last)
+  calendar.months_are_in_order(month + last, month + last + 1)
+  if first < last { steps_join_up(scale, first, last - 1, anchor, day) }
+  prove scale.is_at(last, anchor, day) or not scale.is_at(last, anchor, day)
+}
+
+proof fn steps_are_few(kept: Book, distance: Distance) {
+  claim every step: Int, timeline: List<Day> {
+    if kept.fits(kept.clues, timeline) and distance.is_at(step, timeline) { step.abs() <= last_day }
+  } by {
+    (anchor, day) = (timeline[distance.anchor], timeline[distance.event])
+    calendar.is_in_the_calendar(anchor)
+    calendar.is_in_the_calendar(day)
+    calendar.months_are_in_order(calendar.month_of(day), calendar.month_of(anchor) + step)
+    calendar.months_are_in_order(calendar.month_of(anchor) + step + 1, calendar.month_of(day))
+  }
 }
