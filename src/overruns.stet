@@ -51,9 +51,7 @@ pub fn find_in_queries(book: Book, found: [Query]) -> Overrun? {
     every query in found { stands(book, query.clash) }
   }
 
-  for done, query in found {
-    invariant every earlier in found[..done] { stands(book, earlier.clash) }
-
+  for query in found {
     if find(book, :clash(query.clash)) is some(overrun) { return overrun }
   }
 

@@ -177,7 +177,6 @@ fn nearest(kept: Book, distance: Distance, from: Int, direction: Direction) -> I
   var too_few = -1, enough = from.abs() + last_day + 1
   if not is_within(kept, distance, from, direction, enough) { return none }
   while too_few + 1 < enough {
-    invariant -1 <= too_few < enough
     invariant can_be_within(kept, distance, from, direction, enough)
     invariant not can_be_within(kept, distance, from, direction, too_few)
 
@@ -222,9 +221,7 @@ proof fn steps_join_up(scale: Scale, first: Int, last: Int, anchor: Day, day: Da
 
   month = calendar.month_of(anchor)
   calendar.months_are_in_order(month + first, month + last)
-  calendar.months_are_in_order(month + last, month + last + 1)
   if first < last { steps_join_up(scale, first, last - 1, anchor, day) }
-  prove scale.is_at(last, anchor, day) or not scale.is_at(last, anchor, day)
 }
 
 proof fn steps_are_few(kept: Book, distance: Distance) {
@@ -232,6 +229,8 @@ proof fn steps_are_few(kept: Book, distance: Distance) {
     if kept.fits(kept.clues, timeline) and distance.is_at(step, timeline) { step.abs() <= last_day }
   } by {
     (anchor, day) = (timeline[distance.anchor], timeline[distance.event])
+
+    // Both days are in the calendar, which has fewer months than days.
     calendar.is_in_the_calendar(anchor)
     calendar.is_in_the_calendar(day)
     calendar.months_are_in_order(calendar.month_of(day), calendar.month_of(anchor) + step)
