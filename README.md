@@ -42,7 +42,45 @@ One more clue makes a clash. Here `-` reads the notes from standard input:
       p. 12: the wedding is three weeks after the fire [line 8]
       p. 88: the fire is on a Sunday [line 10]
 
-It shows one clash at a time, so mend that and run it again. A long list of dates is summed up after its first eight lines, unless you add `--all`. The exit code is 0 if the clues fit, 1 if they clash, and 2 if they couldn't be checked.
+It shows one clash at a time, so mend that and run it again, or add `--queries` to see them all. A long list of dates is summed up after its first eight lines, unless you add `--all`. The exit code is 0 if the clues fit, 1 if they clash, and 2 if they couldn't be checked.
+
+## Every query for the author
+`--queries` prints one sheet of queries, each with a suggestion, and then the dates that the other clues leave:
+
+    $ (cat examples/ada.txt; echo "p. 88: the fire is on a Sunday") | tmp/main --queries -
+    With every scene in 1910 to 1914, 1 query in 9 clues.
+
+    Query 1: p. 88: the fire is on a Sunday [line 10]
+      against p. 12: the wedding is on a Saturday [line 8]
+      against p. 12: the wedding is three weeks after the fire [line 8]
+      could be: Saturday
+
+    With the queried clues set aside:
+    No clash in 8 clues.
+    ...
+
+It exits with 1 if there's a query. If there's none, you get the usual report.
+
+The clues are taken by page, then line, then place in the sentence. Each is kept if it can be true with all those kept so far. Any other is queried, and just that clue is set aside. A query is against clues that were kept before it, or against none if it can't be true alone.
+
+So an early slip can get good passages queried. To prevent that, mark a line as sure or doubtful:
+
+    p. 12!: the wedding is on 15 June 1912
+    p. 3?: Ada was born in 1883
+
+Sure clues are all taken first, and doubtful ones last. A sure clue can still be queried. Reports never show marks, and marks change nothing without `--queries`.
+
+"Could be" goes by all the kept clues, later ones too, and by no queried one. Any one suggestion fits them, but two may not fit each other, so run it again once the author has answered.
+
+| If the clue or its phrase gives | It could be | As in |
+|-|-|-|
+| weekdays | every weekday that its subject can have | `Monday or Friday` |
+| any other date or range | its subject's days, as in the report, and `--all` applies | `4 possible days` |
+| an age | the nearest younger and older ages that are possible | `aged 16 or aged 20`, `not yet born` |
+| an order, days, weeks or fortnights | the nearest possible distance on each side | `6 days after or 13 days after`, `the same day` |
+| months or years | the nearest one-month range on each side that can be true | `9 to 10 months after` |
+
+There's no sheet if the notes can't be read, or if a birth outside the calendar would get the kept clues or any query's clash refused, as described below.
 
 ## Writing clues
 List every scene and person, so that a misspelled name is caught. Lines can come in any order, and one that starts with `#` is a comment. The book's years have to hold every scene, flashbacks included, but not the births.
@@ -77,7 +115,7 @@ A month or a weekday can't be defined, so call it "the hunger march" and not "th
 
 ## What's proved, and what's only tested
 **Reading your notes** (`read_book` in src/notes.stet, with what the words mean in src/meanings.stet, src/amounts.stet and src/times.stet). These are proved of any notes that are accepted:
-- No line is skipped but a blank or a comment. Every part of every clue's line becomes a clue with that line's page and number, and there are no other clues.
+- No line is skipped but a blank or a comment. Every part of every clue's line becomes a clue with that line's page, mark and number, and there are no other clues.
 - A defined phrase means the range on its `define` line and nothing else, wherever it's a whole part, length of time or age. No phrase has a meaning unless your notes define it.
 - Any other length of time or age is exact numbers in a form from the table above. It has the unit, the limits ("at least", "at most", "to") and the side ("before", "after") that it says.
 - A date, a range of dates or a side of a date allows exactly the days that it says, given the year, month and day that were read. Every real date is found in the calendar.
@@ -97,16 +135,27 @@ These proofs stop at the single words, which are only tested: the names of numbe
 
 The rest is only tested: a clash among undated births, the days that births themselves lose, the limit of 900,000 years, that other notes aren't refused, and the advice to move a book.
 
+**Queries** (`draw_up` in src/sheet.stet, with src/queries.stet and src/suggestions.stet). These are proved of every sheet, for timelines in the years 1 to 9999:
+- Every clue is kept or queried. The kept clues can all be true, and no queried clue could be put back among them.
+- Each query is a contradiction with only its own clues and the book's years, and has none to spare. The clues that it's against are kept ones.
+- Any one suggestion fits all the kept clues. Suggested weekdays and days are exactly those that the subject can have.
+- The search for an age or a distance passes over none that's possible.
+- The sheet's dates are exactly those that the kept clues leave, and the two rules above about births outside the calendar hold for them and for each query's clash.
+
+The rest is only tested: the order that clues are taken in, which kind of suggestion a clue gets, that the search starts just outside what the clue allows on each side, that there's always a suggestion, that other notes aren't refused, and how a sheet is worded and put in order.
+
 **The report** (src/listing.stet, src/report.stet and src/main.stet). These are proved too:
 - Each event has its own paragraph, whose count is the number of days that are left.
 - Its days, ranges and weekly runs stand for exactly those days, in order and with none twice. A summary counts exactly the rest, and begins and ends on one of them. `--all` never sums up.
 - A clash has a line for each of its clues, and for no other.
-- Nothing is checked unless all of the notes were read. Apart from `--help`, an exit code of 0 or 1 is the verdict on them, and means that the report was printed.
+- Nothing is checked unless all of the notes were read. Apart from `--help`, an exit code of 0 or 1 is the verdict on them, and means that the report was printed. With `--queries`, it says whether there's a query, and means that the sheet was printed.
 
 The wording is only tested: how a run of days, the ends of a summary or a quoted clue with its page are spelled out, and how the lines are put together.
 
 All of the proofs rest on short definitions of the calendar and of what a clue means, in src/calendar.stet, src/patterns.stet and src/gaps.stet. Those are tested against the standard library's dates. Indexes and arithmetic are checked as the program runs where they aren't proved, and it isn't proved that a run ends. A few claims about reading and the report assume that the code they call comes to an end too.
 
-Two tests compare the whole way from notes to report with brute force. One of them, in src/stories.tests, makes up over a thousand books of two scenes and a birth, with different years, dates, numbers, phrases and pages. Another test reads reports of any days back into dates.
+Two tests compare the whole way from notes to report with brute force. One of them, in src/stories.tests, makes up over a thousand books of two scenes and a birth, with different years, dates, numbers, phrases and pages. It also makes up 300 with slips and marks, checks their sheets, and writes each suggested weekday, age or distance back into the notes. Another test reads reports of any days back into dates.
 
 A hundred scenes in ten years take a fraction of a second. The slow case is many linked scenes that can slide over many years, when only some of them have weekdays: 300 of those, loose in a century, took 5 seconds, and 1,000 took a minute. Narrower years make it quicker. Each birth that no clue ties to a date or a scene adds 0.15 to 0.6 seconds. Before it advises moving a book, it checks the moved one, which takes as long again.
+
+With `--queries`, 300 scenes in ten years with 20 slips took 1 to 5 seconds, and up to 15 when every slip clashed across most of the book. A thousand scenes in a century, with five such slips, took 15 seconds too. Before it advises a move, it sorts out the clues again for each move that it tries, of which there may be 24.
