@@ -1,7 +1,7 @@
 # Notes
 
 ## Open questions about the spec
-- **Should a suggestion count births outside the years 1 to 9999?** We assume not, since the notes couldn't then be checked with it. So a nearer age or distance that needs such a birth is passed over, and that alone doesn't get the notes refused.
+- **What should be suggested when the rounded distance can't be true?** If two scenes are exactly 36 days apart, "three weeks after" would round to "5 weeks after", which clashes too and breaks rule 10. We keep the rule, so that side stays as "36 days after". No other whole number is tried, even if one fits, and nothing is called "about 5 weeks".
 
 ## Rules that must always hold
 1. A date that fits all of my clues is never ruled out. The one exception is that a birth with no limit may cost another birth days at the calendar's ends.
@@ -14,6 +14,7 @@
 8. With `--queries`, the kept clues can all be true, and no queried clue could be put back among them.
 9. Each query is a contradiction with only its own listed clues.
 10. Any one suggestion, put in place of its queried clue, fits all the kept clues.
+11. Rounding never changes a suggestion from "before" to "after", or the other way.
 
 ## Other rules that an editor would notice
 - The book's years hold every scene, flashbacks included, and not the births. Only clues limit a birth.
@@ -49,5 +50,8 @@
 - `--queries` takes sure clues, then unmarked ones, then doubtful ones, each by page, line and place in the sentence. It keeps each that can be true with those kept so far, and queries the rest.
 - A query is against clues that were kept before it was taken, with none to spare. Its suggestion goes by all the kept clues, and by no queried one, so two suggestions may not fit each other.
 - A suggested range of months includes both its ends, as in a clue. So if a scene is exactly 5 months after another, "3 months after" could be "4 to 5 months after", and "7 months after" could be "5 to 6 months after".
-- No suggested age, or number of days or months, has a comma, so that it can be copied into the notes.
+- For a clue in weeks, fortnights or years, each side's distance is rounded to the nearest whole number of that unit, if exactly that many fits the kept clues. A half rounds to the larger count, and a one-month range goes by its middle. A defined phrase goes by its definition's unit.
+- A distance shorter than one of the unit isn't rounded. That includes "11 to 12 months after", even where exactly a year fits.
+- A suggestion only counts births in the years 1 to 9999. A nearer age or distance that needs any other birth is passed over, and that alone doesn't get the notes refused.
+- No suggested age or distance has a comma, so that it can be copied into the notes.
 - With `--queries`, notes are refused, with no sheet, if births outside the calendar would get the kept clues or any query's clash refused.
