@@ -6,8 +6,9 @@ import ./gaps { Gap, Unit, moved }
 // No larger count of days, let alone of years, could fit in the calendar.
 type Count = Int where 0 <= it <= calendar.last_day
 
-// A length of time. It has no upper limit if `most` is none.
-pub data Span { unit: Unit, least: Int, most: Int? }
+// A length of time. It has no upper limit if `most` is none. Its limits count `unit`s, and
+// `measure` is what it was written in, so three weeks are 21 days.
+pub data Span { unit: Unit, least: Int, most: Int?, measure: Measure }
 
 // ---- What the words mean
 
@@ -56,15 +57,19 @@ spec fn spells(text: Str, number: Int) -> Bool {
 }
 
 pub spec fn says_span(text: Str, span: Span) -> Bool {
-  Span { unit, least, most } = span
-  if text == "the day" { return unit is :days and least == 1 and most == 1 }
+  Span { unit, least, most, measure } = span
+  if text == "the day" {
+    return unit is :days and least == 1 and most == 1 and measure is :day
+  }
+
   (counts, some(noun)) = text.cut_last(' ') else return false
-  match noun {
-    "day" | "days" => unit is :days and says_limits(counts, 1, least, most)
-    "week" | "weeks" => unit is :days and says_limits(counts, 7, least, most)
-    "fortnight" | "fortnights" => unit is :days and says_limits(counts, 14, least, most)
-    "month" | "months" => unit is :months and says_limits(counts, 1, least, most)
-    "year" | "years" => unit is :months and says_limits(counts, 12, least, most)
+  match (noun, measure) {
+    ("day" | "days", :day) => unit is :days and says_limits(counts, 1, least, most)
+    ("week" | "weeks", :week) => unit is :days and says_limits(counts, 7, least, most)
+    ("fortnight" | "fortnights", :fortnight) =>
+      unit is :days and says_limits(counts, 14, least, most)
+    ("month" | "months", :month) => unit is :months and says_limits(counts, 1, least, most)
+    ("year" | "years", :year) => unit is :months and says_limits(counts, 12, least, most)
     else => false
   }
 }
@@ -100,23 +105,31 @@ pub fn Span.before(self) -> Gap {
   :elapsed(@unit, @most.map(most => -most), -@least)
 }
 
-table Measure | unit: Unit | size: Int {
-  day         | :days      | 1
-  week        | :days      | 7
-  fortnight   | :days      | 14
-  month       | :months    | 1
-  year        | :months    | 12
+pub table Measure | unit: Unit | size: Int {
+  day             | :days      | 1
+  week            | :days      | 7
+  fortnight       | :days      | 14
+  month           | :months    | 1
+  year            | :months    | 12
 }
 
 // Reads "three weeks", "2 to 5 days" or "at least a year".
 pub fn parse_span(text: Str) -> Span? {
   claim every span: Span { (result == span) == says_span(text, span) }
 
-  if text == "the day" { return Span { unit: :days, least: 1, most: 1 } }
+  if text == "the day" {
+    return Span { unit: :days, least: 1, most: 1, measure: :day }
+  }
+
   (counts, noun) = text.cut_last(' ')
   measure = try Measure.from_name((try noun).trim_suffix("s"))
   (least, most) = try parse_counts(counts)
-  Span { unit: measure.unit, least: least * measure.size, most: most.map(n => n * measure.size) }
+  Span {
+    unit: measure.unit,
+    least: least * measure.size,
+    most: most.map(n => n * measure.size),
+    measure,
+  }
 }
 
 // Reads "nineteen", "20 to 29 years old" or "at most 5".

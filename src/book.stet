@@ -1,5 +1,6 @@
 // What the editor has noted about a book.
 
+import ./amounts { Measure }
 import ./calendar { Day, Year }
 import ./day_set { whole_calendar }
 import ./facts { Fact, all_hold }
@@ -12,8 +13,16 @@ pub data Years { first: Year, last: Year } where first <= last
 // How far the editor trusts a line, from most to least.
 pub type Mark = sure | unmarked | doubtful
 
-// `line` is in the editor's notes, and `wording` is how a report quotes the clue.
-pub data Clue { page: Int, line: Int, wording: Text, fact: Fact, mark: Mark = :unmarked }
+// `line` is in the editor's notes, and `wording` is how a report quotes the clue. If it gives a
+// length of time, `measure` is what that was written in, there or in its phrase's definition.
+pub data Clue {
+  page: Int,
+  line: Int,
+  wording: Text,
+  fact: Fact,
+  mark: Mark = :unmarked,
+  measure: Measure? = none,
+}
 
 pub data Book { years: Years, events: List<Event>, clues: List<Clue> }
 

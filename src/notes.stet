@@ -120,6 +120,7 @@ spec fn quotes(clue: Clue, page: Int, mark: Mark, line: Int, statement: Statemen
     and clue.line == line
     and clue.wording == statement.wording
     and clue.fact == statement.fact
+    and clue.measure == statement.measure
 }
 
 // ---- Reading them
@@ -232,6 +233,7 @@ fn clues_on(line: Line, glossary: Glossary) -> List<Clue> {
     wording: statement.wording,
     fact: statement.fact,
     mark,
+    measure: statement.measure,
   })
 }
 

@@ -3,7 +3,7 @@
 
 part meanings
 
-import ./amounts { Span }
+import ./amounts { Measure, Span }
 import ./calendar { Day }
 import ./facts { Fact }
 import ./gaps { Gap }
@@ -12,10 +12,11 @@ import ./patterns { Pattern }
 import ./times { Side }
 
 // `wording` is a whole sentence, and ends with the definition of any phrase in it.
-pub data Statement { wording: Text, fact: Fact }
+pub data Statement { wording: Text, fact: Fact, measure: Measure? }
 
-// A value that was read, and the definition that it came from if it was a phrase.
-data Reading<T> { value: T, definition: Text? = none }
+// A value that was read, and the definition that it came from if it was a phrase. A fact has a
+// `measure` if it came from a length of time.
+data Reading<T> { value: T, definition: Text? = none, measure: Measure? = none }
 
 // `sentence` has one space between its words.
 pub fn read_sentence(glossary: Glossary, sentence: Str) -> List<Statement> {
@@ -273,7 +274,7 @@ fn read_order(glossary: Glossary, event: Size, part: Str) -> Reading<Fact> {
 
   for side in Side.all {
     anchor = glossary.event(plain(part).strip_prefix(side.words) else continue) else continue
-    span = Span { unit: :days, least: side.least_days, most: none }
+    span = Span { unit: :days, least: side.least_days, most: none, measure: :day }
     return Reading { value: follows(event, anchor, span, side.is_later) }
   }
 
@@ -282,7 +283,7 @@ fn read_order(glossary: Glossary, event: Size, part: Str) -> Reading<Fact> {
     anchor = glossary.event(name) else continue
     span = read_span(glossary, length)
     fact = follows(event, anchor, span.value, plain(word) == "after")
-    return Reading { value: fact, definition: span.definition }
+    return Reading { value: fact, definition: span.definition, measure: span.value.measure }
   }
 
   (length, _, name) = splits.first() else refuse_undefined(part, "a date or a weekday")
@@ -337,7 +338,7 @@ fn follows(event: Size, anchor: Size, span: Span, is_later: Bool) -> Fact {
 
 fn statement(words: Str, reading: Reading<Fact>) -> Statement {
   aside = if reading.definition is some(definition) { " ({definition})" } else { "" }
-  Statement { wording: "{words}{aside}", fact: reading.value }
+  Statement { wording: "{words}{aside}", fact: reading.value, measure: reading.measure }
 }
 
 // Returns each way to cut `text` at one of the keywords, since a name may have one in it too.

@@ -65,6 +65,22 @@ test "the order of two events" {
   expect facts_in("The Wedding WAS the day before the fire") == wedding_from_fire(-1, -1)
 }
 
+test "only a length of time has a measure, and a phrase has its definition's" {
+  parts = [
+    "in June",
+    "14 days after the fire",
+    "at least 2 weeks before the fire",
+    "after the fire",
+    "a few weeks after the fire",
+    "a month after the fire",
+    "2 years after Ada's birth",
+    "when Ada is 2 years old",
+  ]
+
+  expect read_sentence(sample(), "the wedding is {parts.join(", ")}").map(each => each.measure)
+    == [none, :day, :week, none, :week, :day, :year, none]
+}
+
 test "an \"and\" after a comma can be in capitals, like any other word" {
   expect facts_in("THE FIRE IS IN MAY, AND ON A MONDAY")
     == facts_in("the fire is in May, on a Monday")
