@@ -9,7 +9,7 @@ import ./day_set { Range, are_in_order }
 import ./listing { Listing, Run }
 import ./queries { Query }
 import ./sheet { Sheet }
-import ./suggestions { Scale, Suggestion }
+import ./suggestions { Choice, Scale, Suggestion }
 
 pub fn write(book: Book, verdict: Verdict, lists_all: Bool) -> Text {
   proved require if verdict is :dates(dates) {
@@ -59,13 +59,23 @@ fn suggestion_lines(suggestion: Suggestion, lists_all: Bool) -> List<Text> {
   choices = match suggestion {
     :days(ranges) => return paragraph("could be", Listing.of(ranges, lists_all))
     :weekdays(weekdays) => weekdays.map(weekday => weekday_text(weekday))
-    :nearest(scale, steps) => steps.map(step => step_text(scale, step))
+    :nearest(sides) => sides.map(choice => choice_text(choice))
   }
 
   ["could be: {choices.join(" or ")}"]
 }
 
 // These numbers have no commas, so that they can be copied into the notes.
+fn choice_text(choice: Choice) -> Text {
+  match choice {
+    :step(scale, step) => step_text(scale, step)
+    :whole(measure, count) => {
+      plural = if count.abs() == 1 { "" } else { "s" }
+      "{count.abs()} {measure.name}{plural} {if count < 0 { "before" } else { "after" }}"
+    }
+  }
+}
+
 table step_text(scale: Scale, step: Int) -> Text {
   :days   | 0   => "the same day"
   :days   | 1   => "1 day after"

@@ -102,13 +102,37 @@ test "lists around the length that's summed up, and far longer, are read back" {
 test "a suggestion's choices are joined by \"or\", and their numbers have no commas" {
   (suggestion, words) = each(
     (Suggestion.weekdays([:monday, :friday, :sunday]), "Monday or Friday or Sunday"),
-    (Suggestion.nearest(:days, [-1, 1]), "1 day before or 1 day after"),
-    (Suggestion.nearest(:days, [-1200, 0]), "1200 days before or the same day"),
-    (Suggestion.nearest(:days, [-2, 1200]), "2 days before or 1200 days after"),
-    (Suggestion.nearest(:months, [-1, 0]), "0 to 1 months before or 0 to 1 months after"),
-    (Suggestion.nearest(:months, [-10, 999]), "9 to 10 months before or 999 to 1000 months after"),
-    (Suggestion.nearest(:age, [0, 1000]), "aged 0 or aged 1000"),
-    (Suggestion.nearest(:age, [-3, 2]), "not yet born or aged 2"),
+    (Suggestion.nearest([:step(:days, -1), :step(:days, 1)]), "1 day before or 1 day after"),
+    (
+      Suggestion.nearest([:step(:days, -1200), :step(:days, 0)]),
+      "1200 days before or the same day",
+    ),
+    (
+      Suggestion.nearest([:step(:days, -2), :step(:days, 1200)]),
+      "2 days before or 1200 days after",
+    ),
+    (
+      Suggestion.nearest([:step(:months, -1), :step(:months, 0)]),
+      "0 to 1 months before or 0 to 1 months after",
+    ),
+    (
+      Suggestion.nearest([:step(:months, -10), :step(:months, 999)]),
+      "9 to 10 months before or 999 to 1000 months after",
+    ),
+    (Suggestion.nearest([:step(:age, 0), :step(:age, 1000)]), "aged 0 or aged 1000"),
+    (Suggestion.nearest([:step(:age, -3), :step(:age, 2)]), "not yet born or aged 2"),
+    (
+      Suggestion.nearest([:whole(:fortnight, -1), :whole(:fortnight, 2)]),
+      "1 fortnight before or 2 fortnights after",
+    ),
+    (
+      Suggestion.nearest([:whole(:week, -1200), :whole(:week, 1)]),
+      "1200 weeks before or 1 week after",
+    ),
+    (
+      Suggestion.nearest([:whole(:year, 1), :whole(:year, 1000)]),
+      "1 year after or 1000 years after",
+    ),
   )
 
   expect suggestion_lines(suggestion, false) == ["could be: {words}"]

@@ -57,6 +57,6 @@ pub fn draw_up(book: Book) -> Sheet {
   if overruns.find(kept, verdict) is some(overrun) { fail overrun }
   :dates(dates) = verdict else panic("the kept clues can all be true")
 
-  entries = found.map(query => Entry { query, suggestion: suggest(kept, dates, query.clue.fact) })
+  entries = found.map(query => Entry { query, suggestion: suggest(kept, dates, query.clue) })
   Sheet { entries, kept, dates }
 }

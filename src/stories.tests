@@ -343,13 +343,24 @@ fn choices_for(clue: Clue, timelines: [[Date; 3]]) -> List<Text>? {
       // No possible distance is one that the clue allows, so its near end tells the sides apart.
       if measure.days > 0 {
         distances = pairs.map(((from, date)) => time.days_between(from, date))
-        return nearest(distances, days => days < near).map(days => days_text(days))
+        return nearest(distances, days => days < near)
+          .map(days => in_own_unit(F64(days), measure, pairs) else days_text(days))
       }
 
       starts = pairs.flat_map(((from, date)) => month_ranges(from, date))
-      nearest(starts, start => start < near).map(start => months_text(start))
+      nearest(starts, start => start < near)
+        .map(start => in_own_unit(F64(start) + 0.5, measure, pairs) else months_text(start))
     }
   }
+}
+
+// Rounds a number of days or months, if some pair of dates is exactly that far apart.
+fn in_own_unit(distance: F64, measure: author.Measure, pairs: [(Date, Date)]) -> Text? {
+  units = distance / F64(measure.days + measure.months)
+  if measure is :day | :month or units.abs() < 1.0 { return none }
+  count = units.round().to_int() else panic("it's in the calendar")
+  if not pairs.any(((from, date)) => date == plus(from, count, measure)) { return none }
+  "{count.abs().with_noun(measure.name).replace(",", "")} {if distance < 0.0 { "before" } else { "after" }}"
 }
 
 fn nearest(numbers: [Int], is_below: fn(Int) -> Bool) -> List<Int> {
@@ -466,7 +477,8 @@ test "300 sheets agree with brute force, and have every kind of suggestion" {
   )
   for words in [
     "day or ", "possible days", "aged", "not yet born", "the same day", "days after or",
-    "days before", "months after", "months before",
+    "days before", "months after", "months before", "weeks after", "weeks before", "fortnight",
+    "years after", "years before",
   ] {
     expect suggestions.any(line => line.contains(words))
   }

@@ -1,5 +1,6 @@
 // Finds what a queried clue could say instead, and be true with all of the kept clues.
 
+import ./amounts { Measure }
 import ./book { Book, Clue }
 import ./calendar { Day, Weekday, last_day, weekday_of }
 import ./checker
@@ -10,7 +11,10 @@ import ./gaps { Gap, age_on, moved }
 pub type Suggestion =
   | weekdays(List<Weekday>)
   | days(List<Range>)
-  | nearest(scale: Scale, steps: List<Int>)  // at most one on each side, earlier first
+  | nearest(List<Choice>)  // at most one on each side, earlier first
+
+// `whole` is exactly that many weeks, fortnights or years. A negative count is before the anchor.
+pub type Choice = step(Scale, Int) | whole(Measure, Int)
 
 // What the time from an anchor to an event is counted in. Step 9 is 9 days after, 9 to 10 months
 // after, or aged 9. A negative step is before the anchor, so a negative age is not yet born.
@@ -26,6 +30,16 @@ spec fn Scale.is_at(self, step: Int, anchor: Day, day: Day) -> Bool {
     :days => day == anchor + step
     :months => moved(anchor, step, :months) <= day <= moved(anchor, step + 1, :months)
     :age => age_on(anchor, day) == step
+  }
+}
+
+spec fn Choice.is_at(self, anchor: Day, day: Day) -> Bool {
+  match self {
+    :step(scale, step) => scale.is_at(step, anchor, day)
+    :whole(:week, count) => day == anchor + 7 * count
+    :whole(:fortnight, count) => day == anchor + 14 * count
+    :whole(:year, count) => day == moved(anchor, 12 * count, :months)
+    :whole(:day | :month, _) => false
   }
 }
 
@@ -47,6 +61,15 @@ spec fn Distance.is_at(self, step: Int, timeline: [Day]) -> Bool {
     and @scale.is_at(step, timeline[@anchor], timeline[@event])
 }
 
+spec fn can_be_chosen(kept: Book, event: Size, anchor: Size, choice: Choice) -> Bool {
+  any timeline: List<Day> {
+    kept.fits(kept.clues, timeline)
+      and event < timeline.size
+      and anchor < timeline.size
+      and choice.is_at(timeline[anchor], timeline[event])
+  }
+}
+
 pub spec fn are_dates_of(kept: Book, dates: [List<Range>]) -> Bool {
   dates.size == kept.events.size and every event, ranges in dates {
     are_in_order(ranges) and every day: Day { covers(ranges, day) == can_be_on(kept, event, day) }
@@ -63,9 +86,7 @@ pub spec fn fits_in_place(kept: Book, queried: Fact, suggestion: Suggestion) -> 
     }
     :days(ranges) => are_in_order(ranges)
       and every day: Day { covers(ranges, day) == can_be_on(kept, event, day) }
-    :nearest(scale, steps) => every step in steps {
-      can_be_at(kept, Distance { event, anchor, scale }, step)
-    }
+    :nearest(choices) => every choice in choices { can_be_chosen(kept, event, anchor, choice) }
   }
 }
 
@@ -85,11 +106,11 @@ spec fn can_be_within(
 // ---- Finding one
 
 // `dates` has the days that each event can be on in `kept`.
-pub fn suggest(kept: Book, dates: [List<Range>], queried: Fact) -> Suggestion {
+pub fn suggest(kept: Book, dates: [List<Range>], queried: Clue) -> Suggestion {
   proved require are_dates_of(kept, dates)
-  claim fits_in_place(kept, queried, result)
+  claim fits_in_place(kept, queried.fact, result)
 
-  match queried {
+  match queried.fact {
     :falls(event, :weekdays(_)) => :weekdays(weekdays_in(dates[event]))
     :falls(event, _) => :days(dates[event])
     :follows(event, anchor, gap) => {
@@ -104,9 +125,37 @@ pub fn suggest(kept: Book, dates: [List<Range>], queried: Fact) -> Suggestion {
         steps.push(step)
       }
 
-      :nearest(scale, steps)
+      :nearest(steps.map(step => choice_for(kept, distance, step, queried.measure)))
     }
   }
+}
+
+// Puts a step in the author's own measure, unless the kept clues rule out what it rounds to.
+fn choice_for(kept: Book, distance: Distance, step: Int, written_in: Measure?) -> Choice {
+  Distance { event, anchor, scale } = distance
+  if written_in is some(measure) and rounded(scale, step, measure) is some(count) {
+    length = count * measure.size
+    if can_also_hold(kept, :follows(event, anchor, :elapsed(measure.unit, length, length))) {
+      return :whole(measure, count)
+    }
+  }
+
+  :step(scale, step)
+}
+
+// Returns the nearest whole number of weeks, fortnights or years, or none if the step is shorter
+// than one. A half rounds away from the anchor.
+fn rounded(scale: Scale, step: Int, measure: Measure) -> Int? {
+  // It's counted in half days or half months, since a one-month range goes by its middle.
+  halves = match (scale, measure) {
+    (:days, :week | :fortnight) => 2 * step
+    (:months, :year) => 2 * step + 1
+    else => return none
+  }
+
+  if halves.abs() < 2 * measure.size { return none }
+  count = (halves.abs() + measure.size) / (2 * measure.size)
+  if step < 0 { -count } else { count }
 }
 
 fn weekdays_in(ranges: [Range]) -> List<Weekday> {
@@ -203,8 +252,11 @@ fn is_within(kept: Book, distance: Distance, from: Int, direction: Direction, co
     scale.gap(from - count, from)
   }
 
-  tried = Clue { page: 0, line: 0, wording: "", fact: :follows(event, anchor, gap) }
-  checker.can_all_be_true(kept, kept.clues + [tried])
+  can_also_hold(kept, :follows(event, anchor, gap))
+}
+
+fn can_also_hold(kept: Book, fact: Fact) -> Bool {
+  checker.can_all_be_true(kept, kept.clues + [Clue { page: 0, line: 0, wording: "", fact }])
 }
 
 // ---- Lemmas
