@@ -103,6 +103,15 @@ spec fn can_be_within(
   }
 }
 
+// Whether `count` is the nearest number of `size`s to `length`, and the larger of two that are as
+// near. It's none if `length` is shorter than one.
+spec fn is_rounded(length: Int, size: Int, count: Int?) -> Bool {
+  whole = count else return length.abs() < size
+  length.abs() >= size
+    and whole.sign() == length.sign()
+    and -size <= 2 * (length.abs() - whole.abs() * size) < size
+}
+
 // ---- Finding one
 
 // `dates` has the days that each event can be on in `kept`.
@@ -132,6 +141,31 @@ pub fn suggest(kept: Book, dates: [List<Range>], queried: Clue) -> Suggestion {
 
 // Puts a step in the author's own measure, unless the kept clues rule out what it rounds to.
 fn choice_for(kept: Book, distance: Distance, step: Int, written_in: Measure?) -> Choice {
+  proved require can_be_at(kept, distance, step)
+  claim can_be_chosen(kept, distance.event, distance.anchor, result)
+
+  // It's rounded whenever that fits, and is otherwise left as it was.
+  claim if written_in is some(measure)
+      and rounded(distance.scale, step, measure) is some(count)
+      and can_be_chosen(kept, distance.event, distance.anchor, :whole(measure, count)) {
+    result == :whole(measure, count)
+  } else {
+    result == :step(distance.scale, step)
+  }
+
+  // Rounding never takes an event to the other side of its anchor, or onto the same day.
+  claim every from: Day, day: Day, rounded_day: Day {
+    if result is :whole(_, _)
+        and distance.scale.is_at(step, from, day)
+        and result.is_at(from, rounded_day) {
+      (day < from and rounded_day < from) or (day > from and rounded_day > from)
+    }
+  } by {
+    months_keep_their_side(from, step)
+    months_keep_their_side(from, step + 1)
+    if result is :whole(_, count) { months_keep_their_side(from, 12 * count) }
+  }
+
   Distance { event, anchor, scale } = distance
   if written_in is some(measure) and rounded(scale, step, measure) is some(count) {
     length = count * measure.size
@@ -146,6 +180,13 @@ fn choice_for(kept: Book, distance: Distance, step: Int, written_in: Measure?) -
 // Returns the nearest whole number of weeks, fortnights or years, or none if the step is shorter
 // than one. A half rounds away from the anchor.
 fn rounded(scale: Scale, step: Int, measure: Measure) -> Int? {
+  claim match (scale, measure) {
+    (:days, :week) => is_rounded(step, 7, result)
+    (:days, :fortnight) => is_rounded(step, 14, result)
+    (:months, :year) => is_rounded(step + (step + 1), 2 * 12, result)
+    else => result is none
+  }
+
   // It's counted in half days or half months, since a one-month range goes by its middle.
   halves = match (scale, measure) {
     (:days, :week | :fortnight) => 2 * step
@@ -274,6 +315,14 @@ proof fn steps_join_up(scale: Scale, first: Int, last: Int, anchor: Day, day: Da
   month = calendar.month_of(anchor)
   calendar.months_are_in_order(month + first, month + last)
   if first < last { steps_join_up(scale, first, last - 1, anchor, day) }
+}
+
+proof fn months_keep_their_side(day: Day, count: Int) {
+  claim (moved(day, count, :months) - day).sign() == count.sign()
+
+  month = calendar.month_of(day)
+  calendar.months_are_in_order(month, month + count)
+  calendar.months_are_in_order(month + count, month)
 }
 
 proof fn steps_are_few(kept: Book, distance: Distance) {
