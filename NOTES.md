@@ -53,5 +53,6 @@
 - For a clue in weeks, fortnights or years, each side's distance is rounded to the nearest whole number of that unit, if exactly that many fits the kept clues. A half rounds to the larger count, and a one-month range goes by its middle. A defined phrase goes by its definition's unit.
 - A distance shorter than one of the unit isn't rounded. That includes "11 to 12 months after", even where exactly a year fits.
 - A suggestion only counts births in the years 1 to 9999. A nearer age or distance that needs any other birth is passed over, and that alone doesn't get the notes refused.
+- A suggestion's numbers are exact, even if its words, such as "40 days" or "2 weeks", are also a defined phrase.
 - No suggested age or distance has a comma, so that it can be copied into the notes.
 - With `--queries`, notes are refused, with no sheet, if births outside the calendar would get the kept clues or any query's clash refused.

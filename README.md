@@ -77,8 +77,12 @@ Sure clues are all taken first, and doubtful ones last. A sure clue can still be
 | weekdays | every weekday that its subject can have | `Monday or Friday` |
 | any other date or range | its subject's days, as in the report, and `--all` applies | `4 possible days` |
 | an age | the nearest younger and older ages that are possible | `aged 16 or aged 20`, `not yet born` |
-| an order, days, weeks or fortnights | the nearest possible distance on each side | `6 days after or 13 days after`, `the same day` |
-| months or years | the nearest one-month range on each side that can be true | `9 to 10 months after` |
+| an order or days | the nearest possible distance on each side | `6 days after or 13 days after`, `the same day` |
+| weeks or fortnights | the same, rounded to whole weeks or fortnights | `5 days after or 5 weeks after`, `1 fortnight before` |
+| months | the nearest one-month range on each side that can be true | `9 to 10 months after` |
+| years | the same, rounded from its middle to whole years | `12 years before` |
+
+Each side is rounded by itself, to the nearest whole number, and a half goes to the larger count. It stays in days or months if it's shorter than one of the unit, or if the rounded distance wouldn't fit the kept clues. So scenes that are exactly 36 days apart get `36 days after`, since `5 weeks after` would clash too.
 
 There's no sheet if the notes can't be read, or if a birth outside the calendar would get the kept clues or any query's clash refused, as described below.
 
@@ -140,9 +144,10 @@ The rest is only tested: a clash among undated births, the days that births them
 - Each query is a contradiction with only its own clues and the book's years, and has none to spare. The clues that it's against are kept ones.
 - Any one suggestion fits all the kept clues. Suggested weekdays and days are exactly those that the subject can have.
 - The search for an age or a distance passes over none that's possible.
+- Given a clue's unit, a distance that was found is rounded as described above, exactly when the rounded one fits. That never moves it from before to after, or the other way.
 - The sheet's dates are exactly those that the kept clues leave, and the two rules above about births outside the calendar hold for them and for each query's clash.
 
-The rest is only tested: the order that clues are taken in, which kind of suggestion a clue gets, that the search starts just outside what the clue allows on each side, that there's always a suggestion, that other notes aren't refused, and how a sheet is worded and put in order.
+The rest is only tested: the order that clues are taken in, which kind of suggestion a clue gets, that its unit is the one in its sentence or its phrase's definition, that the search starts just outside what the clue allows on each side, that there's always a suggestion, that other notes aren't refused, and how a sheet is worded and put in order.
 
 **The report** (src/listing.stet, src/report.stet and src/main.stet). These are proved too:
 - Each event has its own paragraph, whose count is the number of days that are left.
