@@ -1,0 +1,64 @@
+# Reviews
+
+## 7 January 2027, of commit 0952f05
+**Tried, with nothing wrong:**
+- The 23 given cases.
+- 2,000 random books of two scenes, with marks, phrases, month ends and leap years, against a separate brute force. It agreed on which clues were queried, all 3,757 suggestions, the counts of days and the exit codes.
+- About 90 odd sentences: commas before years, lists of weekdays, names that read as dates or have "after" in them, huge numbers and a scene that's dated from itself.
+- Files that were empty, cut short, doubled, linked or saved with CR LF, the report piped back in, and a full disk.
+- Made-up novels of 60 and 200 scenes, with 15 and 40 people and up to ten slips. Within two centuries, each took under 10 seconds.
+
+### Bug 1: a defined phrase that ends in "after" or "before" is ignored without a word
+
+    years: 1910 to 1914
+    scenes: the fire, the wedding
+    define a year after: 11 to 13 months
+    p. 1: the fire is on 1 June 1912
+    p. 2: the wedding is on 3 June 1913
+    p. 3: the wedding is a year after the fire
+
+**Right answer:** no clash, as with `define a year: 11 to 13 months`, or else a refusal of the notes. SPEC.md and rule 5 in NOTES.md say that a phrase means only the range that the editor defined. NOTES.md lets a phrase's words keep their built-in meaning only inside a longer date or a range with "to".
+
+**It did:** accepted the definition, read p. 3 as exactly a year, and reported that pages 1, 2 and 3 cannot all be true, with exit code 1. Nothing mentions the definition. `--queries` queries p. 3. Without p. 2, the wedding is left 1 possible day where 62 fit.
+
+The same happens with `define the day after: 1 to 3 days`, with `the day before`, and with `define the same day: 0 to 1 days` and "on the same day as the fire".
+
+### Bug 2: `--queries` takes minutes over a few slips about who is older
+This is a family tree on page 1, five pairs of siblings who are each called both older and younger, and one age that dates them all:
+
+    awk 'BEGIN {
+      print "years: 1910 to 1914\nscene: the fire"
+      for (i = 0; i < 60; i++) print "person: P" i
+      for (i = 1; i < 60; i++) print "p. 1: P" i " was born when P" int((i - 1) / 3) " is 20 to 40"
+      for (i = 1; i < 15; i += 3) {
+        print "p. 10: P" i " was born before P" i + 1 "\047s birth"
+        print "p. 20: P" i " was born after P" i + 1 "\047s birth"
+      }
+      print "p. 30: P59 is 18 at the fire"
+    }' | tmp/main --queries -
+
+**Right answer:** the sheet in a few seconds. There are only 70 clues, each query is against just one other, and every birth is tied to a scene. README.md's slowest sheet, of 1,000 scenes, takes 15 seconds.
+
+**It did:** printed its five queries after 71 seconds, or 112 with 100 people. One such slip took 14. The same notes take 7 seconds with the age on page 2, and 3 without `--queries`.
+
+### Bug 3, minor: undated births take longer than README.md says
+
+    awk 'BEGIN {
+      print "years: 1912"
+      for (i = 0; i < 40; i++) print "person: P" i
+      for (i = 1; i < 40; i++) print "p. 1: P" i " was born " (i % 3 ? "" : "on a Monday, ") "when P" int((i - 1) / 3) " is 20 to 40"
+    }' | tmp/main -
+
+**Right answer:** a report within about 24 seconds, at README.md's "0.15 to 0.6 seconds" for each such birth.
+
+**It did:** took 66 seconds. Ten such people took 7, so the time for each grows with the family.
+
+### For the owner to decide
+README.md or NOTES.md gives each of these, but they could hurt an editor. All were tried.
+- **Many suggestions aren't in the author's units.** This is the open question in NOTES.md. With scenes on 1 June 1900 and 7 June 1912, "ten years before" could be "144 to 145 months before", the very wording that the ticket complains of. In the random books, 234 of the 542 distances that the ticket would round were left as they were.
+- **Exactly a year may be shown in months.** With scenes on 1 June 1912 and 1 June 1913, a mistaken "a year before" could be "11 to 12 months after", and not "1 year after".
+- **A suggestion can clash when it's copied in.** With `define 2 weeks: 10 to 12 days` and scenes 14 days apart, "three weeks after" could be "2 weeks after". Written into the notes, that clashes, against rule 10.
+- **"After" and "before" disagree at a month's end.** With the fire on 31 January 1913 and the wedding on 28 February, the wedding is "a month after the fire", but "the fire is a month before the wedding" is queried. So is "a year before", for 29 February 1912 and 28 February 1913.
+- **A Julian date gets a clash with no hint of why,** as "Tuesday 5 November 1605" does.
+- **A range with no years that's written backward is taken to run over New Year.** "Between 20 June and 14 June" allows 361 days of 1912, and rules out the 15th to the 19th.
+- **An editor who doesn't know the years waits, and gets no report.** With `years: 0001 to 9999`, 60 scenes and 15 people took 47 to 82 seconds to be refused, and 200 scenes were stopped after 100. With `1800 to 2000`, those 60 scenes got a report in 2.
