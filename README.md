@@ -119,13 +119,23 @@ A month or a weekday can't be defined, so call it "the hunger march" and not "th
 
 ## What's proved, and what's only tested
 **Reading your notes** (`read_book` in src/notes.stet, with what the words mean in src/meanings.stet, src/amounts.stet and src/times.stet). These are proved of any notes that are accepted:
-- No line is skipped but a blank or a comment. Every part of every clue's line becomes a clue with that line's page, mark and number, and there are no other clues.
+- No line is skipped but a blank or a comment. Every part of every clue's line becomes a clue with that line's page and number, and there are no other clues.
 - A defined phrase means the range on its `define` line and nothing else, wherever it's a whole part, length of time or age. No phrase has a meaning unless your notes define it.
 - Any other length of time or age is exact numbers in a form from the table above. It has the unit, the limits ("at least", "at most", "to") and the side ("before", "after") that it says.
 - A date, a range of dates or a side of a date allows exactly the days that it says, given the year, month and day that were read. Every real date is found in the calendar.
 - A clue is about the scenes and births that it names.
 
-These proofs stop at the single words, which are only tested: the names of numbers, months and weekdays, the digits of a date, the two ends of a range of dates or of the book's years, and the headings. So are ignoring case and spacing, telling a comment from other lines, deciding which commas divide a sentence into parts, and dropping those in a definition's dates. If a name has "is" or "after" in it, or reads as a date, a sentence may have two readings, and the proof allows either. That a scene is never taken for a date is only tested, as is refusing a weekday before a range, or a phrase named like a month or weekday. That good notes are accepted, and that each mistake is reported on its own line, is only tested.
+A length of time doesn't include its "after" or "before", so define "a year" and not "a year after". The second is accepted, but "a year after the fire" then still means exactly a year (see REVIEWS.md).
+
+If a name has "is" or "after" in it, or reads as a date, a sentence may have two readings, and the proofs allow either.
+
+These are only tested:
+- Reading single words: the names of numbers, months and weekdays, the digits of a date, the headings, and which mark is sure and which is doubtful.
+- Finding the two ends of a range of dates, or of the book's years.
+- Ignoring case and spacing, and telling a comment from other lines.
+- Deciding which commas divide a sentence into parts, and dropping those in a definition's dates.
+- Never taking a scene for a date, and refusing a weekday before a range or a phrase named like a month or weekday.
+- That the whole of your file is read, that good notes are accepted, and that each mistake is reported on its own line.
 
 **Checking them** (`check` in src/checker.stet). These are proved for every book, of timelines in the years 1 to 9999:
 - A date that satisfies all the clues is never eliminated.
@@ -133,9 +143,9 @@ These proofs stop at the single words, which are only tested: the names of numbe
 - A clash is reported exactly when no timeline satisfies them.
 - A clash's clues are your own, and are still a contradiction with only each other and the book's years. Without any one of them, the rest can all be true.
 
-**Births outside the calendar** (`find` in src/overruns.stet). These are proved of any notes that get a report, for births up to a million years outside it:
+**Births outside the calendar** (`find` in src/overruns.stet). These are proved of any notes that get a report or a sheet, for births up to a million years outside it:
 - No such birth would give a scene another day.
-- No such birth would remove a clash whose clues name a scene or a year.
+- No such birth would remove a clash or a query whose clues name a scene or a year.
 
 The rest is only tested: a clash among undated births, the days that births themselves lose, the limit of 900,000 years, that other notes aren't refused, and the advice to move a book.
 
@@ -143,19 +153,23 @@ The rest is only tested: a clash among undated births, the days that births them
 - Every clue is kept or queried. The kept clues can all be true, and no queried clue could be put back among them.
 - Each query is a contradiction with only its own clues and the book's years, and has none to spare. The clues that it's against are kept ones.
 - Any one suggestion fits all the kept clues. Suggested weekdays and days are exactly those that the subject can have.
-- The search for an age or a distance passes over none that's possible.
-- Given a clue's unit, a distance that was found is rounded as described above, exactly when the rounded one fits. That never moves it from before to after, or the other way.
-- The sheet's dates are exactly those that the kept clues leave, and the two rules above about births outside the calendar hold for them and for each query's clash.
+- The sheet's dates are exactly those that the kept clues leave.
 
-The rest is only tested: the order that clues are taken in, which kind of suggestion a clue gets, that its unit is the one in its sentence or its phrase's definition, that the search starts just outside what the clue allows on each side, that there's always a suggestion, that other notes aren't refused, and how a sheet is worded and put in order.
+A sheet also gives the nearest age or distance on each side, in the clue's own unit. Two steps of that are proved:
+- From wherever it starts, the search passes over no age or distance that's possible.
+- Given a unit, a distance is rounded as described above, exactly when the rounded one fits. That never moves it from before to after, or the other way.
+
+It's only tested that the sheet uses those steps properly: that it searches each side from just outside what the clue allows, keeps what it finds, and rounds to the unit in the clue or its phrase's definition. So are the order that clues are taken in, which kind of suggestion a clue gets, and that there always is one.
 
 **The report** (src/listing.stet, src/report.stet and src/main.stet). These are proved too:
 - Each event has its own paragraph, whose count is the number of days that are left.
-- Its days, ranges and weekly runs stand for exactly those days, in order and with none twice. A summary counts exactly the rest, and begins and ends on one of them. `--all` never sums up.
+- Its days, ranges and weekly runs stand for exactly those days, in order and with none twice. A summary counts exactly the rest, and begins and ends on one of them. A paragraph that's made for `--all` has no summary.
 - A clash has a line for each of its clues, and for no other.
-- Nothing is checked unless all of the notes were read. Apart from `--help`, an exit code of 0 or 1 is the verdict on them, and means that the report was printed. With `--queries`, it says whether there's a query, and means that the sheet was printed.
+- Nothing is checked if a line couldn't be read. Apart from `--help`, an exit code of 0 or 1 is the verdict on the notes, and means that the report was printed. With `--queries`, it says whether there's a query, and means that the sheet was printed.
 
-The wording is only tested: how a run of days, the ends of a summary or a quoted clue with its page are spelled out, and how the lines are put together.
+The last step, from those answers to the text that you see, is only tested. That includes:
+- That every paragraph, clashing clue, query, "against" line and suggestion is printed, in order, and that `--all` applies throughout.
+- How dates, quoted clues and pages are spelled out, and a suggestion's number, unit and "before" or "after".
 
 All of the proofs rest on short definitions of the calendar and of what a clue means, in src/calendar.stet, src/patterns.stet and src/gaps.stet. Those are tested against the standard library's dates. Indexes and arithmetic are checked as the program runs where they aren't proved, and it isn't proved that a run ends. A few claims about reading and the report assume that the code they call comes to an end too.
 
