@@ -62,3 +62,46 @@ README.md or NOTES.md gives each of these, but they could hurt an editor. All we
 - **A Julian date gets a clash with no hint of why,** as "Tuesday 5 November 1605" does.
 - **A range with no years that's written backward is taken to run over New Year.** "Between 20 June and 14 June" allows 361 days of 1912, and rules out the 15th to the 19th.
 - **An editor who doesn't know the years waits, and gets no report.** With `years: 0001 to 9999`, 60 scenes and 15 people took 47 to 82 seconds to be refused, and 200 scenes were stopped after 100. With `1800 to 2000`, those 60 scenes got a report in 2.
+
+## 7 January 2027, a second review, of commit 2f06612
+The code hasn't changed since the review above, so its three bugs are still open. This one looked elsewhere.
+
+**Tried, with nothing wrong:**
+- 2,000 random books of three scenes and two births, against a separate brute force. They had ages, phrases, marks, four ways of writing a date, years from 0200 to 9804, and awkward names such as "after the ball", "Ada is found", "Mr. Was" and "Friday". It agreed on every day listed by `--all`, which clues were queried, all 4,249 suggestions and the exit codes.
+- 400 random books at the calendar's two ends, with and without `--queries`. Each that got an answer had the same counts of days for its scenes, and the same pages queried, as in the middle of the calendar. Each of the 260 refusals advised a move that worked.
+- Odd arguments and file names, a folder, a pipe as the file, closed input and output, UTF-16, lone CRs, terminal escapes in a name, and a clue of 2,000 words.
+- Novels of 100 to 1,000 scenes, listed in order, backward or shuffled, with up to 20 slips. Those of up to 300 scenes took under 10 seconds, and those of 1,000 took up to 25.
+
+### Bug 1: some scenes' names are taken for dates without a word
+
+    years: 1910 to 1914
+    scenes: Friday the 13th, the fire
+    p. 1: Friday the 13th is on 13 September 1912
+    p. 2: the fire is on Friday the 13th
+    p. 3: the fire is in 1913
+
+**Right answer:** a refusal of p. 2. NOTES.md says "Where a date could go, words that are also another scene's name are refused", and a scene called "13 September" does get that. If p. 2 means the scene, these clues clash.
+
+**It did:** printed "No clash in 4 clues", put the fire on 13 June 1913 and exited with 0. Scenes called "Saturday in June" and "Sunday 1 June 1913" go the same way.
+
+So does a scene whose name is also a defined phrase. With a scene called "Christmas" on 25 December 1912, and `define Christmas: 25 December`, "the fire is at Christmas" and "the fire is in 1913" put the fire on 25 December 1913. If the phrase is meant to win there, NOTES.md should say so.
+
+### Bug 2, minor: a defined date is ignored after "before" or "after"
+Here the editor has defined a school year:
+
+    years: 1910 to 1914
+    scene: the fire
+    define 1912: September 1912 to June 1913
+    p. 1: the fire is on 3 March 1913
+    p. 2: the fire is on or before 1912
+
+**Right answer:** no clash, or else a refusal of p. 2, as "on or before the war" gets. "The fire is in 1912" fits p. 1, so "on or before 1912" must too. NOTES.md says that a phrase takes the place of a built-in meaning where it's the whole date.
+
+**It did:** reported that pages 1 and 2 cannot both be true, with exit code 1 and no mention of the definition. It also finds no clash between "the fire is in 1912" and "the fire is after 1912", and leaves those 181 days.
+
+### For the owner to decide
+All were tried, and none breaks a written rule.
+- **A wrong weekday gets the date queried, and not the weekday.** "The fire is on Friday 15 June 1912" is one of the likeliest slips. Its query says that the date could be any of 260 Fridays, never says that the 15th was a Saturday, and drops the date from the rest of the sheet. Written as "on 15 June 1912, a Friday", it gets "could be: Saturday".
+- **A weekday that follows a limit is taken for the scene's.** "The fire is after 14 June 1912, a Friday" allows only Fridays, and so clashes with 15 June. The same doubt before a range is refused.
+- **A phrase that's defined without its "a" goes unused.** With `define fortnight: 12 to 16 days`, "a fortnight after" is still exactly 14 days, and scenes 15 days apart clash. Nothing warns of a definition that no clue uses.
+- **Births that are open at one end, or at both, are costly.** Listing 200 people with no clues took 17 seconds and 700 MB. Eight people who are only "an adult" (at least 18), in 533 clues over 200 scenes, took 14 seconds. An undated family of 20 took 9, and 32 with `--queries` and two more clues about a gap between siblings, one of which was queried.
