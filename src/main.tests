@@ -79,6 +79,28 @@ test "checks nothing while the notes have mistakes" with scenarios {
   })
 }
 
+fn refuses(input: Str, mistake: Str) {
+  with_tool(() => {
+    expect run_command(each("-", "--queries -"), input: input)
+      == CommandResult { exit_code: 2, stderr: "timeline: {mistake}\n" }
+  })
+}
+
+test "a length of time can't be defined with its \"after\"" with scenarios {
+  input = """
+    years: 1910 to 1914
+    scenes: the fire, the wedding
+    define a year after: 11 to 13 months
+    p. 1: the fire is on 1 June 1912
+    p. 2: the wedding is on 3 June 1913
+    p. 3: the wedding is a year after the fire
+    """
+  refuses(
+    input,
+    `line 3: a length of time doesn't include its "after", so leave that word off "a year after"`,
+  )
+}
+
 test "a birth before the year 1 is neither a clash nor a reason to rule out dates" with scenarios {
   years = each("0033", "0030 to 0060")
   input = "years: {years}\nscene: the trial\nperson: Pilate\np. 1: Pilate is 45 at the trial"
