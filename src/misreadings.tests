@@ -1,7 +1,9 @@
 // Tries notes that could be taken to say something that the editor didn't mean. Each has to be
 // read as she meant it, or be refused.
 
+import random
 import time
+import ./author
 import ./book { Book }
 import ./checker { Verdict }
 import ./facts { Fact }
@@ -173,4 +175,26 @@ test "an age that has a defined phrase in it means that phrase's range" {
     "Ada is {opening} {number} {closing} at the fire",
   )
   expect facts is none or facts == facts_beside("", "Ada is 19 to 21 at the fire")
+}
+
+// `words` count from the fire. They have to mean this phrase's range, or get the notes refused.
+fn expect_heeded(phrase: Str, words: Str) {
+  facts =
+    facts_beside("define {phrase}: 500 to 600 days", "Ada was born {words} the fire") else return
+  side = if words.ends_with("before") { "before" } else { "after" }
+  expect facts == facts_beside("", "Ada was born 500 to 600 days {side} the fire")
+}
+
+test "a defined length of time is never ignored, whichever words around it are in its phrase" {
+  var rng = random.new(each(0..300))
+  from = time.Date.of(1912, 6, 1) else panic("it's a date")
+  date = author.plus(from, rng.below(5) - 2, author.Measure.all[rng.below(5)])
+  part = author.elapsed_part(edit rng, date, 0, "the fire", from)
+  words = (part.range + part.closing).trim_suffix(" the fire")
+  for whole in [part.range, words, words.trim_suffix(" as")] {
+    for phrase in [whole, whole.trim_prefix("on "), whole.trim_prefix("on ").trim_prefix("the ")] {
+      expect_heeded(phrase, words)
+      expect_heeded("{phrase.upper_ascii()}.", words)
+    }
+  }
 }
