@@ -117,6 +117,8 @@ Numbers are exact: three weeks is 21 days, and two years is the anniversary. A v
 
 A month or a weekday can't be defined, so call it "the hunger march" and not "the march".
 
+A length of time doesn't include its "after" or "before", so define "a year". "A year after" is refused, and so is "the same day". A date or an age can have such a name, as "the summer before" does.
+
 ## What's proved, and what's only tested
 **Reading your notes** (`read_book` in src/notes.stet, with what the words mean in src/meanings.stet, src/amounts.stet and src/times.stet). These are proved of any notes that are accepted:
 - No line is skipped but a blank or a comment. Every part of every clue's line becomes a clue with that line's page and number, and there are no other clues.
@@ -124,8 +126,6 @@ A month or a weekday can't be defined, so call it "the hunger march" and not "th
 - Any other length of time or age is exact numbers in a form from the table above. It has the unit, the limits ("at least", "at most", "to") and the side ("before", "after") that it says.
 - A date, a range of dates or a side of a date allows exactly the days that it says, given the year, month and day that were read. Every real date is found in the calendar.
 - A clue is about the scenes and births that it names.
-
-A length of time doesn't include its "after" or "before", so define "a year" and not "a year after". The second is accepted, but "a year after the fire" then still means exactly a year (see REVIEWS.md).
 
 If a name has "is" or "after" in it, or reads as a date, a sentence may have two readings, and the proofs allow either.
 

@@ -169,8 +169,23 @@ pub fn Glossary.define(edit self, phrase: Str, range: Str) {
     reason: "\"{range}\" isn't a range like \"2 to 5 weeks\", \"20 to 29 years old\" or \"June to August\"",
   }
 
+  if meaning is :span(_) { refuse_unusable_length(phrase) }
+
   @phrases[key(phrase)] = Phrase { meaning, definition: "{phrase}: {range}" }
   @ranges.extend(range_keys)
+}
+
+// A clue's length of time is all that comes before its "after" or "before". These phrases wouldn't
+// be found there, so the clues that they were meant for would keep their built-in meaning.
+fn refuse_unusable_length(phrase: Str) {
+  reason = match plain(phrase).words().list() {
+    [.., last] if last is "after" | "before" =>
+      "a length of time doesn't include its \"{last}\", so leave that word off \"{phrase}\""
+    [.., "same", "day"] | [.., "same", "day", "as"] => "\"the same day\" is always exact, so give \"{phrase}\" a name that can go before \"after\" or \"before\""
+    else => return
+  }
+
+  fail Unreadable { reason }
 }
 
 fn parse_meaning(range: Str) -> Meaning? {

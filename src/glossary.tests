@@ -62,3 +62,15 @@ test "a comma doesn't hide that a range is another phrase" {
   glossary.define("June 1912", "3 June 1912 to 9 June 1912")
   expect glossary.define("the strike", "June, 1912") fails Unreadable { .. }
 }
+
+test "only a date or an age can have a name that ends as an order does" {
+  phrase = each("the day before", "A Year After.", "after", "the same day", "on the same day as")
+  var glossary = Glossary.new()
+  expect glossary.define(phrase, "1 to 3 days") fails Unreadable { .. }
+  glossary.define(phrase, each("June 1911 to August 1911", "20 to 29 years old"))
+}
+
+test "a length of time can have those words elsewhere in its name" {
+  var glossary = Glossary.new()
+  glossary.define(each("soon thereafter", "the day after next", "the selfsame day"), "1 to 3 days")
+}
