@@ -101,6 +101,32 @@ test "a length of time can't be defined with its \"after\"" with scenarios {
   )
 }
 
+const both = "is both a date and a listed scene. Rename the scene, or write the date another way"
+
+test "a scene isn't taken for a weekday and a date" with scenarios {
+  name = each("Friday the 13th", "Saturday in June", "Sunday 1 June 1913")
+  input = """
+    years: 1910 to 1914
+    scenes: {name}, the fire
+    p. 1: {name} is on 13 September 1912
+    p. 2: the fire is on {name}
+    p. 3: the fire is in 1913
+    """
+  refuses(input, "line 4: \"{name.lower_ascii()}\" {both}")
+}
+
+test "a scene isn't taken for a defined date" with scenarios {
+  input = """
+    years: 1910 to 1914
+    scenes: Christmas, the fire
+    define Christmas: 25 December
+    p. 1: Christmas is on 25 December 1912
+    p. 2: the fire is at Christmas
+    p. 3: the fire is in 1913
+    """
+  refuses(input, "line 5: \"christmas\" {both}")
+}
+
 test "a birth before the year 1 is neither a clash nor a reason to rule out dates" with scenarios {
   years = each("0033", "0030 to 0060")
   input = "years: {years}\nscene: the trial\nperson: Pilate\np. 1: Pilate is 45 at the trial"
