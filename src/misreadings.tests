@@ -113,15 +113,17 @@ test "saying what weekday a range begins on rules out none of its days" {
 }
 
 // Every place in a sentence where a date or a scene could be written, marked by a star.
-const places: [Str; 14] = [
+const places: [Str; 16] = [
   "the fire is *",
   "the fire is on *",
   "the fire is during *",
   "the fire is on a Monday at *",
+  "the fire is on a Monday *",
   "the fire is after *",
   "the fire is on or before *",
   "the fire is a week before *",
   "the fire is on the same day as *",
+  "the fire is from *",
   "the fire is from * to December",
   "the fire is between 1912 and *",
   "the fire is in May, and *",
@@ -130,8 +132,8 @@ const places: [Str; 14] = [
   "* is on 5 May",
 ]
 
-fn facts_with_scene(name: Str, sentence: Str) -> List<Fact>? {
-  facts_in(["person: Ada", "scenes: the fire, {name}", "p. 1: {sentence}"])
+fn facts_with_scene(name: Str, sentence: Str, definition: Str = "") -> List<Fact>? {
+  facts_in(["person: Ada", "scenes: the fire, {name}", definition, "p. 1: {sentence}"])
 }
 
 test "a clue about a scene says the same whatever the scene is called" {
@@ -140,6 +142,34 @@ test "a clue about a scene says the same whatever the scene is called" {
     facts = facts_with_scene(name, place.replace("*", name)) else continue
     expect facts_with_scene("the ball", place.replace("*", "the ball")) == facts
   }
+}
+
+test "a scene that's called by the words of any date is never read as one, even a defined one" {
+  var rng = random.new(each(0..60))
+  day = author.plus(time.Date.of(1912, 1, 1) else panic("it's a date"), rng.below(1500), :day)
+  (weekday, date) = (author.weekday_part(edit rng, day), author.date_part(edit rng, day))
+  for name in [
+    weekday.range,
+    weekday.opening + weekday.range,
+    date.range,
+    date.opening + date.range,
+    "{weekday.range} {date.opening}{date.range}",
+    "on {weekday.range} {date.range}",
+    "the feast",
+  ] {
+    for definition in ["", "define {name}: 25 December", "define during {name}: 25 December"] {
+      for place in places {
+        facts = facts_with_scene(name, place.replace("*", name), definition) else continue
+        expect facts_with_scene("the ball", place.replace("*", "the ball")) == facts
+      }
+    }
+  }
+}
+
+test "a scene is never read as one of a list of weekdays" {
+  name = each("Friday", "a Friday", "Friday the 13th", "Friday in June")
+  list = each("Monday or {name}", "{name} or Monday", "Sunday or {name} or Monday")
+  expect facts_with_scene(name, "the fire is on {list}") is none
 }
 
 test "a date is never taken for a scene that's called \"the\" and that date" {
