@@ -16,6 +16,7 @@
 10. Any one suggestion, put in place of its queried clue, fits all the kept clues.
 11. Rounding never changes a suggestion from "before" to "after", or the other way.
 12. Where a phrase that I've defined is a clue's whole length of time, age or date, it means my range or the notes are refused.
+13. Another scene's name is never silently read as a date.
 
 ## Other rules that an editor would notice
 - The book's years hold every scene, flashbacks included, and not the births. Only clues limit a birth.
@@ -40,7 +41,7 @@
 - A definition can have a comma before any year. A clash quotes a definition as it was written.
 - "On a Friday, Saturday or Sunday" is refused, since it could be one list or two clues. A list of weekdays has "or" between all of its days.
 - "Friday 14 June to 20 June" is refused, since the weekday could be the scene's or the 14th's. That's whenever only a space or a comma separates weekdays, or a phrase defined as weekdays, from a range's first date, and that date has a day number.
-- Where a date could go, words that are also another scene's name are refused, as in "during the march". A name that reads as a date has to be written as it was listed, with or without "the", so "March" is never "the march".
+- Where a date could go, words that are also another scene's name are refused, as in "during the march". That covers a whole part, with or without its "on" or "from", a defined phrase, a weekday with its date, each of those two, each end of a range and each weekday in a list. It doesn't cover some words of a longer date or phrase, so a scene called "June" leaves "15 June" alone. A name that reads as a date has to be written as it was listed, with or without "the", so "March" is never "the march".
 - A line is refused if it has a line break of another kind between its words, such as a lone CR, even if it's a comment.
 - A clash always gives the book's years, even if it would be a clash in any years. It has no clue to spare, but there may be a shorter one.
 - A birth that no clue limits is shown as running to the ends of the calendar, in the years 1 and 9999.

@@ -117,6 +117,8 @@ Numbers are exact: three weeks is 21 days, and two years is the anniversary. A v
 
 A month or a weekday can't be defined, so call it "the hunger march" and not "the march".
 
+A scene can be called "Friday the 13th", or share its name with a phrase such as "Christmas". Then "the fire is at Christmas" is refused, since it could mean the scene or the date. Write "on the same day as Christmas" or "on 25 December". "Christmas is at Christmas" dates the scene itself, and "a week after Christmas" counts from the scene.
+
 A length of time doesn't include its "after" or "before", so define "a year". "A year after" is refused, and so is "the same day". A date or an age can have such a name, as "the summer before" does.
 
 ## What's proved, and what's only tested

@@ -128,6 +128,13 @@ fn read_statements(glossary: Glossary, event: Size, opening: Str, part: Str) -> 
     [(start, weekday), (end, date)] = halves
     refuse_scene_as_date(glossary, event, start)
     refuse_scene_as_date(glossary, event, end)
+
+    // A name can span the two halves, as "Friday the 13th" does.
+    refuse_if_scene(glossary, event, part)
+    if plain(start).split_text(" or ") is [_, .., last] {
+      refuse_if_scene(glossary, event, "{last} {end}")
+    }
+
     return [
       statement("{opening} {start}", falls(event, weekday)),
       statement("{opening} {end}", falls(event, date)),
@@ -370,13 +377,20 @@ fn refuse_if_defined(glossary: Glossary, text: Str, kind: Str) {
   refuse("can't read \"{text}\" as {kind}, since you defined \"{found.definition}\"")
 }
 
-// "During the march" could be a month or a scene. A scene can be dated by its own name, though, as
-// in "4 July is on 4 July".
+// "During the march" could be a month or a scene. A defined phrase is never taken apart, so "the
+// run-up to the wedding" isn't a range that ends at a scene.
 fn refuse_scene_as_date(glossary: Glossary, subject: Size, text: Str) {
+  refuse_if_scene(glossary, subject, text)
   if phrase_for_part(glossary, text) is not none { return }
-  for date in times.dates_in(plain(text)) {
+  for date in times.dates_in(plain(text)) { refuse_if_scene(glossary, subject, date) }
+}
+
+// A scene can be dated by its own name, as in "4 July is on 4 July".
+fn refuse_if_scene(glossary: Glossary, subject: Size, text: Str) {
+  words = plain(text)
+  for date in [words[..], times.without_preposition(words)] {
     scene = glossary.event(date) else glossary.event(key(date)) else continue
-    if scene != subject {
+    if scene != subject and glossary.events[scene].kind is :scene {
       refuse(
         "\"{date}\" is both a date and a listed scene. Rename the scene, or write the date another way"
       )

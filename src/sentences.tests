@@ -229,11 +229,18 @@ test "a scene isn't taken for a date, nor a date for a scene" {
 
 test "a scene that's named like a date can still be used where that's clear" {
   var glossary = sample()
-  for name in ["the march", "4 July", "Christmas"] { glossary.add_scene(name) }
+  for name in ["the march", "4 July", "Christmas", "Friday the 13th", "Saturday in June"] {
+    glossary.add_scene(name)
+  }
+
+  glossary.define("the run-up to the wedding", "May 1912")
   (sentence, like) = each(
     ("the fire is in March", "the fire is in March"),
     ("the fire is on July 4", "the fire is on 4 July"),
-    ("the fire is at Christmas", "the fire is on 25 December"),
+    ("the fire is on 25 December", "the fire is at Christmas"),
+    ("the fire is on Friday, the 13th", "the fire is on Friday the 13th"),
+    ("the fire is on a Saturday in June", "the fire is on Saturday in June"),
+    ("the fire is on a Monday in the run-up to the wedding", "the fire is on a Monday in May 1912"),
   )
 
   expect read_sentence(glossary, sentence).map(each => each.fact) == facts_in(like)
@@ -241,6 +248,16 @@ test "a scene that's named like a date can still be used where that's clear" {
     :falls(5, times.parse_pattern("4 july") else panic("it's a date")),
     :follows(5, 4, :elapsed(:days, 1, none)),
   ]
+}
+
+test "a scene that's also a phrase can be dated by it, and counted from" {
+  var glossary = sample()
+  glossary.add_scene("Christmas")
+  expect read_sentence(glossary, "Christmas is at Christmas").map(each => each.fact)
+    == [:falls(4, times.parse_pattern("25 december") else panic("it's a date"))]
+  (words, least, most) = each(("a week after", 7, some(7)), ("after", 1, none))
+  expect read_sentence(glossary, "the fire is {words} Christmas").map(each => each.fact)
+    == [:follows(fire, 4, :elapsed(:days, least, most))]
 }
 
 test "a scene isn't taken for a date when \"the\" is put before its name" {

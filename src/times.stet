@@ -131,14 +131,16 @@ pub fn begins_with_year(text: Str) -> Bool {
   parse_year(text.cut(' ').0.trim_suffix(".")) is not none
 }
 
-// Returns the words that `parse_pattern` takes for a date, or for each end of a range.
+// Returns the words that `parse_pattern` takes for a date, for a range and each of its ends, or for
+// each weekday in a list.
 pub fn dates_in(text: Str) -> List<Text> {
   for side in Side.all {
     if text.strip_prefix(side.words) is some(rest) { return [rest] }
   }
 
   bare = without_preposition(text)
-  if cut_ends(bare) is (first, some(last)) { [bare, first, last] } else { [bare] }
+  if cut_ends(bare) is (first, some(last)) { return [bare.trim_prefix("from "), first, last] }
+  bare.split_text(" or ").map(date => "{date}")
 }
 
 fn parse_ends(text: Str) -> (PartialDate, PartialDate)? {
