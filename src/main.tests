@@ -101,6 +101,18 @@ test "a length of time can't be defined with its \"after\"" with scenarios {
   )
 }
 
+test "a unit can't be defined without its \"a\"" with scenarios {
+  input = """
+    years: 1910 to 1914
+    scenes: the fire, the wedding
+    define fortnight: 12 to 16 days
+    p. 1: the fire is on 1 June 1912
+    p. 2: the wedding is on 16 June 1912
+    p. 3: the wedding is a fortnight after the fire
+    """
+  refuses(input, `line 3: "fortnight" isn't a whole length of time, so put "a" or "the" before it`)
+}
+
 const both = "is both a date and a listed scene. Rename the scene, or write the date another way"
 
 test "a scene isn't taken for a weekday and a date" with scenarios {
