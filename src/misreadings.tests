@@ -228,3 +228,15 @@ test "a defined length of time is never ignored, whichever words around it are i
     }
   }
 }
+
+test "a defined length of time is never ignored for want of its \"a\" or \"the\"" {
+  unit = each(author.Measure.all).name
+  for article in ["a", "the"] {
+    for spelling in ["{unit}", unit.upper_ascii(), "{unit}."] {
+      for phrase in [spelling, "{article} {spelling}"] {
+        expect_heeded(phrase, "{article} {unit} after")
+        expect_heeded(phrase, "{article} {unit} before")
+      }
+    }
+  }
+}
