@@ -36,6 +36,7 @@
 - A defined phrase takes the place of a built-in meaning, such as "a month", where it's the whole length of time, age or date. It's refused there if it was defined as another kind of thing. As a length of time or an age, it's also refused after "at least" or "at most", or before "years old" or "year old". Inside a longer date or a range with "to", its words keep their built-in meaning. No phrase can be another phrase's range.
 - A phrase can't be just a month or a weekday, apart from a leading "the" or "a". That includes a month's first three letters, but not a weekday's, which no clue accepts.
 - A length of time can't be defined by a phrase whose last words are "after", "before", "same day" or "same day as", even if no clue uses it. Only whole words count, so "soon thereafter" can be.
+- Nor can it be defined by just "day", "week", "fortnight", "month" or "year". "A week", "the week" and "weeks" are three phrases, and defining one leaves the others alone.
 - "In June" and "on Sunday" can be defined. With "in June" defined, "in June, 1912" is still the calendar's June.
 - When a range opens with "from" or "between", a comma between its first date and that date's year belongs to the date, and a clash quotes the clue without it. Other ranges with such a comma are refused, since "June 14, 1912 to 1913" or "from March to June, 1912 to 1913" could be two clues.
 - A definition can have a comma before any year. A clash quotes a definition as it was written.

@@ -119,7 +119,7 @@ A month or a weekday can't be defined, so call it "the hunger march" and not "th
 
 A scene can be called "Friday the 13th", or share its name with a phrase such as "Christmas". Then "the fire is at Christmas" is refused, since it could mean the scene or the date. Write "on the same day as Christmas" or "on 25 December". "Christmas is at Christmas" dates the scene itself, and "a week after Christmas" counts from the scene.
 
-A length of time doesn't include its "after" or "before", so define "a year". "A year after" is refused, and so is "the same day". A date or an age can have such a name, as "the summer before" does.
+A length of time includes its "a" or "the", but not its "after" or "before". So define "a year", since "year" and "a year after" are refused, as is "the same day". A date or an age can have such a name, as "the summer before" does.
 
 ## What's proved, and what's only tested
 **Reading your notes** (`read_book` in src/notes.stet, with what the words mean in src/meanings.stet, src/amounts.stet and src/times.stet). These are proved of any notes that are accepted:

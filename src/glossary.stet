@@ -2,7 +2,7 @@
 // scene or an undefined phrase is a mistake in the notes and never a guess.
 
 import unicode
-import ./amounts { Span }
+import ./amounts { Measure, Span }
 import ./book { Event }
 import ./gaps { Gap }
 import ./patterns { Pattern }
@@ -182,6 +182,8 @@ fn refuse_unusable_length(phrase: Str) {
     [.., last] if last is "after" | "before" =>
       "a length of time doesn't include its \"{last}\", so leave that word off \"{phrase}\""
     [.., "same", "day"] | [.., "same", "day", "as"] => "\"the same day\" is always exact, so give \"{phrase}\" a name that can go before \"after\" or \"before\""
+    [unit] if Measure.from_name(unit) is not none =>
+      "\"{phrase}\" isn't a whole length of time, so put \"a\" or \"the\" before it"
     else => return
   }
 

@@ -74,3 +74,13 @@ test "a length of time can have those words elsewhere in its name" {
   var glossary = Glossary.new()
   glossary.define(each("soon thereafter", "the day after next", "the selfsame day"), "1 to 3 days")
 }
+
+test "a unit alone can't be a length of time, but can with an article or as a plural" {
+  unit = each("day", "week", "fortnight", "month", "year")
+  var glossary = Glossary.new()
+  expect glossary.define(unit, "1 to 3 days") fails Unreadable { .. }
+  for phrase in ["a {unit}", "the {unit}", "{unit}s"] { glossary.define(phrase, "1 to 3 days") }
+
+  var other = Glossary.new()
+  other.define(unit, each("June to August", "20 to 29 years old"))
+}

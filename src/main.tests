@@ -139,6 +139,39 @@ test "a scene isn't taken for a defined date" with scenarios {
   refuses(input, "line 5: \"christmas\" {both}")
 }
 
+test "phrases that are like the refused ones are still read" with scenarios {
+  input = """
+    years: 1910 to 1914
+    scenes: Christmas, the fire, the inquest, the fair
+    define Christmas: 25 December
+    define the week: 1 to 13 days
+    define the summer before: June 1912 to August 1912
+    p. 1: Christmas is at Christmas, in 1912
+    p. 2: the fire is a week after Christmas
+    p. 3: the inquest is the week after the fire
+    p. 4: the fair is in the summer before
+    """
+  stdout = """
+    No clash in 5 clues.
+
+    Christmas: 1 possible day
+      Wed 25 Dec 1912
+
+    the fire: 1 possible day
+      Wed 1 Jan 1913
+
+    the inquest: 13 possible days
+      Thu 2 Jan 1913 to Tue 14 Jan 1913
+
+    the fair: 92 possible days
+      Sat 1 Jun 1912 to Sat 31 Aug 1912
+
+    """
+  with_tool(() => {
+    expect run_command("-", input: input) == CommandResult { stdout }
+  })
+}
+
 test "a birth before the year 1 is neither a clash nor a reason to rule out dates" with scenarios {
   years = each("0033", "0030 to 0060")
   input = "years: {years}\nscene: the trial\nperson: Pilate\np. 1: Pilate is 45 at the trial"
