@@ -113,6 +113,20 @@ test "a unit can't be defined without its \"a\"" with scenarios {
   refuses(input, `line 3: "fortnight" isn't a whole length of time, so put "a" or "the" before it`)
 }
 
+test "a defined date can't follow \"before\"" with scenarios {
+  input = """
+    years: 1910 to 1914
+    scenes: the fire
+    define 1912: September 1912 to June 1913
+    p. 1: the fire is on 3 March 1913
+    p. 2: the fire is on or before 1912
+    """
+  refuses(
+    input,
+    `line 5: can't read "on or before 1912" as a date, since you defined "1912: September 1912 to June 1913"`,
+  )
+}
+
 const both = "is both a date and a listed scene. Rename the scene, or write the date another way"
 
 test "a scene isn't taken for a weekday and a date" with scenarios {
