@@ -70,7 +70,10 @@ spec fn is_part(glossary: Glossary, event: Size, part: Str, statements: [Stateme
 }
 
 spec fn gives_time(glossary: Glossary, event: Size, text: Str, fact: Fact) -> Bool {
-  fact is :falls(subject, pattern) and subject == event and means_time(glossary, text, pattern)
+  fact is :falls(subject, pattern)
+    and subject == event
+    and means_time(glossary, text, pattern)
+    and (defined_as(glossary, text) is not none or has_no_phrase_as_limit(glossary, text))
 }
 
 spec fn gives_age(glossary: Glossary, event: Size, birth: Size, text: Str, fact: Fact) -> Bool {
@@ -152,6 +155,12 @@ pub spec fn means_time(glossary: Glossary, text: Str, pattern: Pattern) -> Bool 
 
 spec fn has_no_phrase_inside(glossary: Glossary, text: Str) -> Bool {
   every core in cores_of(text) { glossary.phrase(core) is none }
+}
+
+spec fn has_no_phrase_as_limit(glossary: Glossary, text: Str) -> Bool {
+  every side in ["after ", "before ", "on or after ", "on or before "] {
+    if plain(text).strip_prefix(side) is some(date) { glossary.phrase(date) is none }
+  }
 }
 
 // "At Christmas" uses the phrase "Christmas".

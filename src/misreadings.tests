@@ -240,3 +240,24 @@ test "a defined length of time is never ignored for want of its \"a\" or \"the\"
     }
   }
 }
+
+test "a defined date never means the calendar's, whatever word leads to it" {
+  var rng = random.new(each(0..60))
+  day = author.plus(time.Date.of(1912, 1, 1) else panic("it's a date"), rng.below(1500), :day)
+  var date = author.date_part(edit rng, day).range
+  for opening in ["on or ", "after ", "before ", "from "] { date = date.trim_prefix(opening) }
+  defined = "define {date}: 1 May to 2 May"
+  for opening in ["", "in", "from", "after", "before", "on or after", "ON OR BEFORE", "after the"] {
+    for lead in ["", "on a Friday", "in May, and"] {
+      other = "define then: {opening} {date}"
+      for (definitions, words) in [
+        (defined, "{opening} {date}"),
+        ("{defined}\n{other}", "then"),
+        ("{other}\n{defined}", "then"),
+      ] {
+        facts = facts_beside(definitions, "Ada was born {lead} {words}") else continue
+        expect facts_beside("", "Ada was born {lead} from 1 May to 2 May") == facts
+      }
+    }
+  }
+}
