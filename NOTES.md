@@ -33,7 +33,7 @@
 - Every part of a sentence is about its subject, and counts as a clue of its own.
 - A year has three or four digits, so the year 79 is written 0079.
 - Names and phrases match whatever their case, with or without a leading "the". They can't have a comma, and each is listed or defined once.
-- A defined phrase takes the place of a built-in meaning, such as "a month", where it's the whole length of time, age or date. It's refused there if it was defined as another kind of thing. As a length of time or an age, it's also refused after "at least" or "at most", or before "years old" or "year old". Inside a longer date or a range with "to", its words keep their built-in meaning. No phrase can be another phrase's range.
+- A defined phrase takes the place of a built-in meaning, such as "a month", where it's the whole length of time, age or date. It's refused there if it was defined as another kind of thing. As a length of time or an age, it's also refused after "at least" or "at most", or before "years old" or "year old". As a date, it's refused after "before" or "after", or as the whole range after "from". Inside a longer date, or as one end of a range, its words keep their built-in meaning. No phrase can be another phrase's range, even after those words.
 - A phrase can't be just a month or a weekday, apart from a leading "the" or "a". That includes a month's first three letters, but not a weekday's, which no clue accepts.
 - A length of time can't be defined by a phrase whose last words are "after", "before", "same day" or "same day as", even if no clue uses it. Only whole words count, so "soon thereafter" can be.
 - Nor can it be defined by just "day", "week", "fortnight", "month" or "year". "A week", "the week" and "weeks" are three phrases, and defining one leaves the others alone.

@@ -117,6 +117,8 @@ Numbers are exact: three weeks is 21 days, and two years is the anniversary. A v
 
 A month or a weekday can't be defined, so call it "the hunger march" and not "the march".
 
+A defined date can't follow "before" or "after", even if it reads as a date, as a school year called "1912" does. Write out the date that you mean, as in "before September 1912".
+
 A scene can be called "Friday the 13th", or share its name with a phrase such as "Christmas". Then "the fire is at Christmas" is refused, since it could mean the scene or the date. Write "on the same day as Christmas" or "on 25 December". "Christmas is at Christmas" dates the scene itself, and "a week after Christmas" counts from the scene.
 
 A length of time includes its "a" or "the", but not its "after" or "before". So define "a year", since "year" and "a year after" are refused, as is "the same day". A date or an age can have such a name, as "the summer before" does.
@@ -124,7 +126,7 @@ A length of time includes its "a" or "the", but not its "after" or "before". So 
 ## What's proved, and what's only tested
 **Reading your notes** (`read_book` in src/notes.stet, with what the words mean in src/meanings.stet, src/amounts.stet and src/times.stet). These are proved of any notes that are accepted:
 - No line is skipped but a blank or a comment. Every part of every clue's line becomes a clue with that line's page and number, and there are no other clues.
-- A defined phrase means the range on its `define` line and nothing else, wherever it's a whole part, length of time or age. No phrase has a meaning unless your notes define it.
+- A defined phrase means the range on its `define` line and nothing else, wherever it's a whole part, length of time or age. It's never read as the calendar's date after "before" or "after" in a clue. No phrase has a meaning unless your notes define it.
 - Any other length of time or age is exact numbers in a form from the table above. It has the unit, the limits ("at least", "at most", "to") and the side ("before", "after") that it says.
 - A date, a range of dates or a side of a date allows exactly the days that it says, given the year, month and day that were read. Every real date is found in the calendar.
 - A clue is about the scenes and births that it names.

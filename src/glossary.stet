@@ -23,7 +23,7 @@ pub type Glossary {
   pub readonly events: List<Event> = [],
   names: Map<Text, Name> = Map(),
   pub readonly phrases: Map<Text, Phrase> = Map(),
-  ranges: Set<Text> = Set(),  // each definition's range, and its cores
+  ranges: Set<Text> = Set(),  // each definition's range, its cores and its date
 }
 
 // Whether `meaning` is what the range in a definition says.
@@ -74,6 +74,13 @@ pub fn cores_of(text: Str) -> [Text; 2] {
     else words.strip_prefix("at most ")
     else times.without_preposition(words)
   [key(rest), key(amounts.without_years_old(rest))]
+}
+
+// Returns the keys that the date in "before 1912" or "from March to May" could be defined by. There
+// are two, since a date is still read if its "the" is doubled.
+pub fn date_keys(text: Str) -> [Text; 2] {
+  date = key(times.without_opening(plain(text)))
+  [date, key(date)]
 }
 
 pub fn Glossary.add_scene(edit self, name: Str) {
@@ -160,7 +167,8 @@ pub fn Glossary.define(edit self, phrase: Str, range: Str) {
     fail Unreadable { reason: "\"{phrase}\" could be taken for a month or a weekday, so rename it" }
   }
 
-  range_keys: List<Text> = [key(plain_dates(range))] + cores_of(plain_dates(range))
+  dates = plain_dates(range)
+  range_keys: List<Text> = [key(dates)] + cores_of(dates) + date_keys(dates)
   if range_keys.any(words => @phrases.has(words)) or @ranges.has(key(phrase)) {
     fail Unreadable { reason: "a phrase can't be both defined and used as another phrase's range" }
   }

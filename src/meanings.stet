@@ -73,7 +73,7 @@ spec fn gives_time(glossary: Glossary, event: Size, text: Str, fact: Fact) -> Bo
   fact is :falls(subject, pattern)
     and subject == event
     and means_time(glossary, text, pattern)
-    and (defined_as(glossary, text) is not none or has_no_phrase_as_limit(glossary, text))
+    and ignores_no_phrase(glossary, text)
 }
 
 spec fn gives_age(glossary: Glossary, event: Size, birth: Size, text: Str, fact: Fact) -> Bool {
@@ -157,7 +157,10 @@ spec fn has_no_phrase_inside(glossary: Glossary, text: Str) -> Bool {
   every core in cores_of(text) { glossary.phrase(core) is none }
 }
 
-spec fn has_no_phrase_as_limit(glossary: Glossary, text: Str) -> Bool {
+// Unless all of `text` is a phrase, the date after its "before" or "after" isn't one.
+spec fn ignores_no_phrase(glossary: Glossary, text: Str) -> Bool {
+  opaque
+  if defined_as(glossary, text) is not none { return true }
   every side in ["after ", "before ", "on or after ", "on or before "] {
     if plain(text).strip_prefix(side) is some(date) { glossary.phrase(date) is none }
   }

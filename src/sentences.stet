@@ -7,7 +7,7 @@ import ./amounts { Measure, Span }
 import ./calendar { Day }
 import ./facts { Fact }
 import ./gaps { Gap }
-import ./glossary { Glossary, Meaning, Phrase, Unreadable, cores_of, key, plain }
+import ./glossary { Glossary, Meaning, Phrase, Unreadable, cores_of, date_keys, key, plain }
 import ./patterns { Pattern }
 import ./times { Side }
 
@@ -126,8 +126,8 @@ fn read_statements(glossary: Glossary, event: Size, opening: Str, part: Str) -> 
 
   if read_weekday_and_date(glossary, part) is some(halves) {
     [(start, weekday), (end, date)] = halves
-    refuse_scene_as_date(glossary, event, start)
-    refuse_scene_as_date(glossary, event, end)
+    refuse_unclear_date(glossary, event, start)
+    refuse_unclear_date(glossary, event, end)
 
     // A name can span the two halves, as "Friday the 13th" does.
     refuse_if_scene(glossary, event, part)
@@ -220,6 +220,8 @@ fn read_weekday_and_date(glossary: Glossary, part: Str) -> [(Text, Reading<Patte
   claim if result is some(halves) {
     any at in 0..part.size {
       part[at] == ' '
+        and halves[0].0 == part[..at]
+        and halves[1].0 == part[at + 1..]
         and means_time(glossary, part[..at], halves[0].1.value)
         and means_time(glossary, part[at + 1..], halves[1].1.value)
     }
@@ -249,7 +251,7 @@ fn read_part(glossary: Glossary, event: Size, part: Str) -> Reading<Fact> {
   }
 
   if read_pattern(glossary, part) is some(pattern) {
-    refuse_scene_as_date(glossary, event, part)
+    refuse_unclear_date(glossary, event, part)
     return falls(event, pattern)
   }
 
@@ -377,12 +379,20 @@ fn refuse_if_defined(glossary: Glossary, text: Str, kind: Str) {
   refuse("can't read \"{text}\" as {kind}, since you defined \"{found.definition}\"")
 }
 
-// "During the march" could be a month or a scene. A defined phrase is never taken apart, so "the
-// run-up to the wedding" isn't a range that ends at a scene.
-fn refuse_scene_as_date(glossary: Glossary, subject: Size, text: Str) {
+// "During the march" could be a month or a scene, and the year in "before 1912" could be the
+// calendar's or a defined one.
+fn refuse_unclear_date(glossary: Glossary, subject: Size, text: Str) {
+  claim if succeeds { ignores_no_phrase(glossary, text) }
+
   refuse_if_scene(glossary, subject, text)
+
+  // A phrase is never taken apart, so "the run-up to the wedding" doesn't end at a scene.
   if phrase_for_part(glossary, text) is not none { return }
   for date in times.dates_in(plain(text)) { refuse_if_scene(glossary, subject, date) }
+  for date in date_keys(text) {
+    found = glossary.phrases.get(date) else continue
+    refuse("can't read \"{text}\" as a date, since you defined \"{found.definition}\"")
+  }
 }
 
 // A scene can be dated by its own name, as in "4 July is on 4 July".

@@ -319,6 +319,28 @@ test "a phrase doesn't get its built-in meaning back inside a longer amount" {
     == [:follows(fire, wedding, :elapsed(:days, 20, 20))]
 }
 
+test "a defined date is refused as a limit, but not inside a longer date or a longer phrase" {
+  var glossary = sample()
+  glossary.define("1912", each("September 1912 to June 1913", "3 weeks"))
+  expect read_sentence(glossary, "the fire is on a Friday after 1912") fails Unreadable { .. }
+  for part in ["before June 1912", "after June 14, 1912", "from 1912 to 1913", "before 1913"] {
+    expect read_sentence(glossary, "the fire is {part}").map(each => each.fact)
+      == facts_in("the fire is {part}")
+  }
+
+  glossary.define("before 1912", "the 13th")
+  expect read_sentence(glossary, "the fire is before 1912").map(each => each.fact)
+    == [:falls(fire, :day_of_month(13))]
+}
+
+test "a doubled \"the\" doesn't hide a defined date" {
+  var glossary = sample()
+  glossary.define("the 6th of April 1913", "1 May to 2 May")
+  words = "{each("after", "on")} the the 6th of April 1913"
+  expect read_sentence(glossary, "the fire is {words}") fails Unreadable { .. }
+  expect glossary.define("then", words) fails Unreadable { .. }
+}
+
 test "a name that isn't listed is refused" {
   expect refusal("the fier is in May") == "\"the fier\" isn't a listed scene or person"
   expect refusal("the fire is a week after Ada") == "\"Ada\" isn't a listed scene or birth"

@@ -134,13 +134,22 @@ pub fn begins_with_year(text: Str) -> Bool {
 // Returns the words that `parse_pattern` takes for a date, for a range and each of its ends, or for
 // each weekday in a list.
 pub fn dates_in(text: Str) -> List<Text> {
-  for side in Side.all {
-    if text.strip_prefix(side.words) is some(rest) { return [rest] }
+  dates = without_opening(text)
+  if cut_ends(dates) is (first, some(last)) { return [dates, first, last] }
+  dates.split_text(" or ").map(date => "{date}")
+}
+
+// Drops the words that lead to the date in "on 15 june", "before 1914" or "from march to may".
+pub fn without_opening(text: Str) -> Str {
+  claim every side in ["after ", "before ", "on or after ", "on or before "] {
+    if text.strip_prefix(side) is some(date) { result == date }
   }
 
-  bare = without_preposition(text)
-  if cut_ends(bare) is (first, some(last)) { return [bare.trim_prefix("from "), first, last] }
-  bare.split_text(" or ").map(date => "{date}")
+  for side in Side.all {
+    if text.strip_prefix(side.words) is some(rest) { return rest }
+  }
+
+  without_preposition(text).trim_prefix("from ")
 }
 
 fn parse_ends(text: Str) -> (PartialDate, PartialDate)? {
