@@ -431,6 +431,67 @@ test "a weekday could be another" with scenarios {
   prints_sheet(input, stdout)
 }
 
+test "a date is kept, and its wrong weekday is queried" with scenarios {
+  input = """
+    years: 1910 to 1914
+    scenes: the fire, the wedding
+    p. 1: the fire is on Friday 15 June 1912
+    p. 2: the wedding is three weeks after the fire
+    """
+  stdout = """
+    With every scene in 1910 to 1914, 1 query in 3 clues.
+
+    Query 1: p. 1: the fire is on Friday [line 3]
+      against p. 1: the fire is 15 June 1912 [line 3]
+      could be: Saturday
+
+    With the queried clues set aside:
+    No clash in 2 clues.
+
+    the fire: 1 possible day
+      Sat 15 Jun 1912
+
+    the wedding: 1 possible day
+      Sat 6 Jul 1912
+
+    """
+  prints_sheet(input, stdout)
+}
+
+test "so is a date with no year, a date after a comma and a birth's" with scenarios {
+  input = """
+    years: 1910 to 1914
+    scenes: the fire
+    people: Ada
+    p. 1: the fire is in 1913
+    p. 2: the fire is on Friday, June 14
+    p. 3: Ada was born on a Monday, on 1893-06-20
+    """
+  stdout = """
+    With every scene in 1910 to 1914, 2 queries in 5 clues.
+
+    Query 1: p. 2: the fire is on Friday [line 5]
+      against p. 1: the fire is in 1913 [line 4]
+      against p. 2: the fire is June 14 [line 5]
+      could be: Saturday
+
+    Query 2: p. 3: Ada was born on a Monday [line 6]
+      against p. 3: Ada was born on 1893-06-20 [line 6]
+      could be: Tuesday
+
+    With the queried clues set aside:
+    No clash in 3 clues.
+
+    the fire: 1 possible day
+      Sat 14 Jun 1913
+
+    Ada's birth: 1 possible day
+      Tue 20 Jun 1893
+
+    """
+  prints_sheet(input, stdout)
+}
+
 test "each wrong age is queried" with scenarios {
   input = """
     years: 1912 to 1912
