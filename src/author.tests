@@ -39,6 +39,7 @@ pub data Part {
   closing: Text = "",
   definition: Text? = none,
   meaning: Meaning,
+  is_one_date: Bool = false,  // it has a day and a month, and isn't a range
 }
 
 fn stamp(date: Date) -> Stamp { (date.year, date.month, date.day) }
@@ -172,8 +173,14 @@ pub fn date_part(edit rng: Rng, date: Date) -> Part {
   (yearly_end, _, yearly_last) = undated(edit rng, late)
   match rng.below(9) {
     0 => time_part("on ", "the {ordinal(date.day)}", :day_of_month(date.day))
-    1 => time_part("in ", start, :period(first, start_end))
-    2 => time_part("during ", yearly_start, :season(yearly_first, yearly_start_end))
+    1 => Part {
+      ..time_part("in ", start, :period(first, start_end)),
+      is_one_date: first == start_end,
+    }
+    2 => Part {
+      ..time_part("during ", yearly_start, :season(yearly_first, yearly_start_end)),
+      is_one_date: yearly_first == yearly_start_end,
+    }
     3 => time_part("", from_to(edit rng, start, end), :period(first, last))
     4 => time_part(
       "",
@@ -189,6 +196,13 @@ pub fn date_part(edit rng: Rng, date: Date) -> Part {
     )
     else =>
       time_part("", "before {end}", :period(ever, (end_start.0, end_start.1, end_start.2 - 1)))
+  }
+}
+
+pub fn one_date_part(edit rng: Rng, date: Date) -> Part {
+  loop {
+    part = date_part(edit rng, date)
+    if part.is_one_date { return part }
   }
 }
 

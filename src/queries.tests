@@ -1,4 +1,7 @@
+import time
+import ./author
 import ./notes
+import ./reader { weekday_names }
 
 // Returns each query's clue, and then those that it's against. The first of `lines` is line 3.
 fn queried(lines: [Str]) -> List<List<Text>> {
@@ -21,6 +24,47 @@ test "clues are taken by page, then line, then place in the sentence" {
   expect queried(["p. 9: the fire is in May", "p. 9: the fire is in June"])
     == [["4: in June", "3: in May"]]
   expect queried(["p. 9: the fire is in May, in June"]) == [["3: in June", "3: in May"]]
+}
+
+test "a wrong weekday never costs the date that follows it, however that's written" {
+  first = time.Date.of(1912, 1, 1) else panic("it's a date")
+  date = author.plus(first, 5 * each(0..74), :day)
+  (month, nth) = (time.month_names[date.month - 1], author.ordinal(date.day))
+  (next, previous) = (weekday_names[date.weekday() % 7], weekday_names[(date.weekday() + 5) % 7])
+  for weekdays in ["on {next}", "a {previous} or a {next}", "on market day"] {
+    for gap in [" ", ", ", ", and on "] {
+      for words in [
+        "{date}",
+        "{date.day} {month}",
+        "{month[..3]}. {nth}, 1912",
+        "the {nth} of {month.upper_ascii()}",
+      ] {
+        found = queried(["p. 1: the fire is {weekdays}{gap}{words}", "define market day: {next}"])
+        expect found is [[slip, _]] and slip.starts_with("3: {weekdays}")
+      }
+    }
+  }
+}
+
+test "weekdays are still taken first if the very next clue isn't one date with a day and a month" {
+  (known, parts, slip) = each(
+    ("in 1912", "on Friday from 15 June to 15 June", "from 15 June to 15 June"),
+    ("in 1912", "on Friday, on or after 31 December 1912", "on or after 31 December 1912"),
+    ("in 1912", "on Friday at Christmas", "at Christmas (Christmas: 25 December)"),
+    ("in 1912", "on Friday 1 May", "1 May (1 May: 2 May)"),
+    ("in June", "on Friday the 13th", "the 13th"),
+    ("on the 13th", "on a Friday in June", "in June"),
+    ("in 1912", "on Friday, in 1912, on 15 June", "on 15 June"),
+    ("on Friday", "on 15 June", "on 15 June"),
+  )
+
+  found = queried([
+    "p. 1: the fire is {known}",
+    "p. 1: the fire is {parts}",
+    "define Christmas: 25 December",
+    "define 1 May: 2 May",
+  ])
+  expect found.map(query => query[0]) == ["4: {slip}"]
 }
 
 test "sure clues are taken first, and doubtful ones last" {

@@ -16,7 +16,7 @@ const names: [Str; 3] = ["the fire", "the night before Ada is found", "Ada's bir
 const birth = 2
 
 // `wording` is how a report should quote it.
-data Clue { subject: Size, wording: Text, meaning: Meaning }
+data Clue { subject: Size, wording: Text, meaning: Meaning, is_one_date: Bool = false }
 
 // A line of the notes, with its clues and the lines that define their phrases.
 data Line { text: Text, page: Int = 0, clues: List<Clue> = [], definitions: List<Text> = [] }
@@ -154,6 +154,7 @@ fn Story.add_sentence(edit self, edit rng: Rng) {
           subject,
           wording: "{opening} {words}{aside}",
           meaning: part.meaning,
+          is_one_date: part.is_one_date and aside.is_empty(),
         })
       }
     }
@@ -169,6 +170,10 @@ fn Story.parts_about(self, edit rng: Rng, subject: Size) -> List<Part> {
   anchor = (subject + 1 + rng.below(2)) % 3
   match rng.below(if subject == birth { 7 } else { 8 }) {
     0 => [author.weekday_part(edit rng, date)]
+    1 if rng.below(3) == 0 => [
+      author.weekday_part(edit rng, plus(date, rng.below(2), :day)),
+      author.one_date_part(edit rng, date),
+    ]
     1 => [author.weekday_part(edit rng, date), author.date_part(edit rng, date)]
     2 | 3 => [author.date_part(edit rng, date)]
     4..=6 => [author.elapsed_part(edit rng, date, anchor, names[anchor], @truth[anchor])]
@@ -316,10 +321,13 @@ fn Story.mark_lines(edit self, edit rng: Rng) -> List<Noted> {
     for place, clue in line.clues {
       quote = "p. {line.page}: {clue.wording} [line {at + 1}]"
       noted.push(Noted { group, place: (line.page, at + 1, place), quote, clue })
+      if clue.is_one_date and line.clues.get(place - 1)?.meaning is some(:weekdays(_)) {
+        noted.swap(noted.size - 2, noted.size - 1)
+      }
     }
   }
 
-  noted.sorted_by(each => (each.group, each.place))
+  noted.sorted_by(each => (each.group, each.place.0, each.place.1))
 }
 
 // Returns the choices that a sheet should give for a clue, or none if it should give days.
