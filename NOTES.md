@@ -52,6 +52,7 @@
 - Moving the book is advised only if adding or subtracting a multiple of 400, in every year of the notes, was tried and got an answer. With `--queries`, it's tried with `--queries`.
 - A mark, `!` or `?`, goes between a page's number and its colon, and covers every clue on that line. A line has one mark at most, and no other heading takes one.
 - `--queries` takes sure clues, then unmarked ones, then doubtful ones, each by page, line and place in the sentence. It keeps each that can be true with those kept so far, and queries the rest.
+- Where weekdays are followed at once, in the same sentence, by one date with a day and a month, `--queries` takes the date and then the weekdays. A range doesn't count, even of one day, and nor does a defined date. A date that never was does. Queries and their "against" lines are listed by page, line and place in the sentence.
 - A query is against clues that were kept before it was taken, with none to spare. Its suggestion goes by all the kept clues, and by no queried one, so two suggestions may not fit each other.
 - A suggested range of months includes both its ends, as in a clue. So if a scene is exactly 5 months after another, "3 months after" could be "4 to 5 months after", and "7 months after" could be "5 to 6 months after".
 - For a clue in weeks, fortnights or years, each side's distance is rounded to the nearest whole number of that unit, if exactly that many fits the kept clues. A half rounds to the larger count, and a one-month range goes by its middle. A defined phrase goes by its definition's unit.

@@ -63,7 +63,9 @@ It exits with 1 if there's a query. If there's none, you get the usual report.
 
 The clues are taken by page, then line, then place in the sentence. Each is kept if it can be true with all those kept so far. Any other is queried, and just that clue is set aside. A query is against clues that were kept before it, or against none if it can't be true alone.
 
-So an early slip can get good passages queried. To prevent that, mark a line as sure or doubtful:
+There's one exception. If weekdays come just before one date with a day and a month, the date is taken first. So "on Friday 15 June 1912" keeps its date, and its weekday gets `could be: Saturday`. That doesn't apply to a range, a defined date, "Friday the 13th" or "a Saturday in June". The sheet still lists clues in their sentence's order.
+
+An early slip can get good passages queried. To prevent that, mark a line as sure or doubtful:
 
     p. 12!: the wedding is on 15 June 1912
     p. 3?: Ada was born in 1883

@@ -18,10 +18,12 @@ pub type Mark = sure | unmarked | doubtful
 pub data Clue {
   page: Int,
   line: Int,
+  place: Size = 0,  // how many clues come before it in its sentence
   wording: Text,
   fact: Fact,
   mark: Mark = :unmarked,
   measure: Measure? = none,
+  is_weekday_of_date: Bool = false,  // it's the "Friday" in "Friday 15 June"
 }
 
 pub data Book { years: Years, events: List<Event>, clues: List<Clue> }

@@ -492,6 +492,29 @@ test "so is a date with no year, a date after a comma and a birth's" with scenar
   prints_sheet(input, stdout)
 }
 
+test "a weekday is still listed before its date, in queries and in what they're against"
+    with scenarios {
+  input = """
+    years: 1910 to 1914
+    scenes: the fire, the ball
+    p. 1: the fire is on Saturday 15 June, after 1912
+    p. 2: the ball is on Monday 1 June 1912
+    p. 3!: the ball is on 2 June 1912
+    """
+  with_tool(() => {
+    lines = run_command("--queries -", input: input).stdout.lines().map(line => "{line}")
+    expect lines.filter(line => line.contains("p. ")) == [
+      "Query 1: p. 1: the fire is after 1912 [line 3]",
+      "  against p. 1: the fire is on Saturday [line 3]",
+      "  against p. 1: the fire is 15 June [line 3]",
+      "Query 2: p. 2: the ball is on Monday [line 4]",
+      "  against p. 3: the ball is on 2 June 1912 [line 5]",
+      "Query 3: p. 2: the ball is 1 June 1912 [line 4]",
+      "  against p. 3: the ball is on 2 June 1912 [line 5]",
+    ]
+  })
+}
+
 test "each wrong age is queried" with scenarios {
   input = """
     years: 1912 to 1912

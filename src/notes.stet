@@ -227,13 +227,20 @@ fn clues_on(line: Line, glossary: Glossary) -> List<Clue> {
   }
 
   :clue(page, mark) = line.entry else return []
-  sentences.read_sentence(glossary, line.text.trim_suffix(".")).map(statement => Clue {
-    page,
-    line: line.number,
-    wording: statement.wording,
-    fact: statement.fact,
-    mark,
-    measure: statement.measure,
+  statements = sentences.read_sentence(glossary, line.text.trim_suffix("."))
+  List.filled_by(statements.size, place => {
+    statement = statements[place]
+    Clue {
+      page,
+      line: line.number,
+      place,
+      wording: statement.wording,
+      fact: statement.fact,
+      mark,
+      measure: statement.measure,
+      is_weekday_of_date: statement.fact is :falls(_, :weekdays(_))
+        and statements.get(place + 1)?.is_one_date == true,
+    }
   })
 }
 

@@ -32,6 +32,7 @@ test "a clue has its page and line, and may come before the names that it uses" 
       Clue {
         page: 12,
         line: 2,
+        place: 1,
         wording: "the fire is soon after Ada's birth (soon: 1 to 9 days)",
         fact: :follows(0, 2, :elapsed(:days, 1, 9)),
         measure: :day,

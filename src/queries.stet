@@ -48,7 +48,6 @@ pub fn sort_out(book: Book) -> Sorted {
   var kept = List<Clue>(), queries = List<Query>()
   proof has_a_timeline(book)
 
-  // The sort is stable, so the clues on one line stay in their sentence's order.
   in_turn = book.clues.sorted_by(clue => turn_of(clue))
   for done, clue in in_turn {
     invariant is_consistent(book, kept) and accounts_for(in_turn[..done], kept, queries)
@@ -58,14 +57,25 @@ pub fn sort_out(book: Book) -> Sorted {
     if checker.can_all_be_true(book, tried) {
       kept = tried
     } else {
-      queries.push(Query { clue, clash: checker.find_clash(book, narrowed(book, tried)) })
+      query = Query { clue, clash: checker.find_clash(book, narrowed(book, tried)) }
+
+      // Taking the new query by itself makes the proof much quicker.
+      prove is_fair(book, kept, query) by {
+        prove every earlier in kept { turn_of(earlier) <= turn_of(clue) }
+      }
+
+      queries.push(query)
     }
   }
 
   Sorted { kept: Book { ..book, clues: kept }, queries }
 }
 
-fn turn_of(clue: Clue) -> (Int, Int, Int) { (Int(clue.mark), clue.page, clue.line) }
+// In "Friday 15 June" the weekday is the likelier slip, so it's taken just after the date.
+fn turn_of(clue: Clue) -> (Int, Int, Int, Int, Int) {
+  wait = Int(clue.is_weekday_of_date)
+  (Int(clue.mark), clue.page, clue.line, clue.place + wait, wait)
+}
 
 // Leaves out most of the clues that have no part in their clash. Finding that some clues still
 // clash is slow, and `find_clash` would do that for each run that it drops.

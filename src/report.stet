@@ -88,8 +88,7 @@ table step_text(scale: Scale, step: Int) -> Text {
   :age    | _   => "not yet born"
 }
 
-// The clues on one line are taken in their sentence's order, which a stable sort keeps.
-fn place_of(clue: Clue) -> (Int, Int) { (clue.page, clue.line) }
+fn place_of(clue: Clue) -> (Int, Int, Int) { (clue.page, clue.line, clue.place) }
 
 fn text_of(lines: [Text]) -> Text {
   lines.map(line => printf.replace_control_chars(line) + "\n").join("")

@@ -12,11 +12,17 @@ import ./patterns { Pattern }
 import ./times { Side }
 
 // `wording` is a whole sentence, and ends with the definition of any phrase in it.
-pub data Statement { wording: Text, fact: Fact, measure: Measure? }
+// `is_one_date` says that it gives a day and a month, and isn't a range or a phrase.
+pub data Statement { wording: Text, fact: Fact, measure: Measure?, is_one_date: Bool }
 
 // A value that was read, and the definition that it came from if it was a phrase. A fact has a
 // `measure` if it came from a length of time.
-data Reading<T> { value: T, definition: Text? = none, measure: Measure? = none }
+data Reading<T> {
+  value: T,
+  definition: Text? = none,
+  measure: Measure? = none,
+  is_one_date: Bool = false,
+}
 
 // `sentence` has one space between its words.
 pub fn read_sentence(glossary: Glossary, sentence: Str) -> List<Statement> {
@@ -308,8 +314,11 @@ fn read_pattern(glossary: Glossary, text: Str) -> Reading<Pattern>? {
   claim if result is some(reading) { means_time(glossary, text, reading.value) }
   claim if defined_as(glossary, text) is some(:time(_)) { result is not none }
 
-  found = phrase_for_part(glossary, text)
-    else return Reading { value: try times.parse_pattern(plain(text)) }
+  found = phrase_for_part(glossary, text) else {
+    words = plain(text)
+    return Reading { value: try times.parse_pattern(words), is_one_date: times.is_one_date(words) }
+  }
+
   :time(pattern) = found.meaning else return none
   Reading { value: pattern, definition: found.definition }
 }
@@ -338,7 +347,11 @@ fn read_age(glossary: Glossary, event: Size, birth: Size, text: Str) -> Reading<
 }
 
 fn falls(event: Size, pattern: Reading<Pattern>) -> Reading<Fact> {
-  Reading { value: :falls(event, pattern.value), definition: pattern.definition }
+  Reading {
+    value: :falls(event, pattern.value),
+    definition: pattern.definition,
+    is_one_date: pattern.is_one_date,
+  }
 }
 
 fn follows(event: Size, anchor: Size, span: Span, is_later: Bool) -> Fact {
@@ -347,7 +360,12 @@ fn follows(event: Size, anchor: Size, span: Span, is_later: Bool) -> Fact {
 
 fn statement(words: Str, reading: Reading<Fact>) -> Statement {
   aside = if reading.definition is some(definition) { " ({definition})" } else { "" }
-  Statement { wording: "{words}{aside}", fact: reading.value, measure: reading.measure }
+  Statement {
+    wording: "{words}{aside}",
+    fact: reading.value,
+    measure: reading.measure,
+    is_one_date: reading.is_one_date,
+  }
 }
 
 // Returns each way to cut `text` at one of the keywords, since a name may have one in it too.

@@ -113,6 +113,11 @@ pub fn looks_like_dates(text: Str) -> Bool {
   parse_date(text) is not none or parse_ends(text) is not none
 }
 
+// Whether `text` gives one date with a day and a month, as "on 15 june" does.
+pub fn is_one_date(text: Str) -> Bool {
+  parse_date(without_preposition(text)) is some(PartialDate { month: some(_), day: some(_), .. })
+}
+
 // Whether `text` is just the two ends of a range, and the first has a day number.
 pub fn is_range_from_a_day(text: Str) -> Bool {
   ends = parse_ends("from {text}") else parse_ends("between {text}")
