@@ -176,7 +176,6 @@ proof fn reaching_by_months(day: Int, count: Int, target: Int) {
   claim (moved(day, count, :months) >= target)
     == (day >= start_of(month) + min(day_of_month(target) - 1, length_of(month)))
 
-  calendar.months_are_in_order(month_of(day), month)
   calendar.months_are_in_order(month, month_of(day))
   calendar.months_are_in_order(month_of(day) + count, month_of(target))
   calendar.months_are_in_order(month_of(target), month_of(day) + count)

@@ -360,8 +360,6 @@ fn add_scenes(names: [Text], edit glossary: Glossary) {
   claim if succeeds { has_scenes(glossary, names) }
 
   for at, name in names {
-    invariant keeps_names(old glossary, glossary)
-      and identical(glossary.phrases, old glossary.phrases)
     invariant every done in names[..at] { glossary.has_scene(done) }
 
     glossary.add_scene(name)

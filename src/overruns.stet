@@ -263,9 +263,11 @@ proof fn brings_inside(book: Book) {
       can_be_brought_inside(book, timeline)
     }
   } by {
-    // Early births move up to the earliest timeline, and then late ones back to the latest.
-    raised = later_of(timeline, earliest)
+    // Early births move up to the earliest timeline.
     mixes_fit(book, timeline, earliest)
+    raised = later_of(timeline, earliest)
+
+    // Then late ones move back to the latest.
     mixes_fit(book, raised, latest)
     prove book.fits(book.clues, earlier_of(raised, latest))
   }

@@ -51,6 +51,8 @@ pub fn sort_out(book: Book) -> Sorted {
   in_turn = book.clues.sorted_by(clue => turn_of(clue))
   for done, clue in in_turn {
     invariant is_consistent(book, kept) and accounts_for(in_turn[..done], kept, queries)
+
+    // A query stays fair as more clues are kept.
     invariant every query in queries { is_fair(book, kept, query) }
 
     tried = kept + [clue]
