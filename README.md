@@ -141,6 +141,7 @@ These are only tested:
 - Ignoring case and spacing, and telling a comment from other lines.
 - Deciding which commas divide a sentence into parts, and dropping those in a definition's dates.
 - Never taking a scene for a date, and refusing a weekday before a range or a phrase named like a month or weekday.
+- Refusing a length of time that's defined with its "after" or without its "a", and a defined date after "from" or in another phrase's range.
 - That the whole of your file is read, that good notes are accepted, and that each mistake is reported on its own line.
 
 **Checking them** (`check` in src/checker.stet). These are proved for every book, of timelines in the years 1 to 9999:
@@ -165,7 +166,7 @@ A sheet also gives the nearest age or distance on each side, in the clue's own u
 - From wherever it starts, the search passes over no age or distance that's possible.
 - Given a unit, a distance is rounded as described above, exactly when the rounded one fits. That never moves it from before to after, or the other way.
 
-It's only tested that the sheet uses those steps properly: that it searches each side from just outside what the clue allows, keeps what it finds, and rounds to the unit in the clue or its phrase's definition. So are the order that clues are taken in, which kind of suggestion a clue gets, and that there always is one.
+It's only tested that the sheet uses those steps properly: that it searches each side from just outside what the clue allows, keeps what it finds, and rounds to the unit in the clue or its phrase's definition. So are the order that clues are taken in, including a date before its weekday, which kind of suggestion a clue gets, and that there always is one.
 
 **The report** (src/listing.stet, src/report.stet and src/main.stet). These are proved too:
 - Each event has its own paragraph, whose count is the number of days that are left.

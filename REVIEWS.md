@@ -1,4 +1,5 @@
 # Reviews
+Each review describes the commit that it names. Of their bugs, only the first review's 2 and 3, about speed, are still open. A wrong weekday and a phrase without its "a" have been dealt with too.
 
 ## 7 January 2027, of commit 0952f05
 **Tried, with nothing wrong:**
