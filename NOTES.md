@@ -1,10 +1,5 @@
 # Notes
 
-## Open questions about the spec
-- **What does "after Christmas" mean, if Christmas is both a scene and a defined phrase?** We count from the scene, as "a week after Christmas" does, since a phrase is never read as a date there. If the name also reads as a date with its year, as "1912" does, the clue is refused.
-- **Is the date taken first in "on market day, 15 June", if market day is defined as Friday?** We take it first, as for any weekdays. Only a defined date keeps the sentence's order.
-- **Should a definition be refused for a defined date after "before" or "after", as a clue is?** We refuse `define early: before 1912` if "1912" is defined too, since "early" would otherwise ignore that definition.
-
 ## Rules that must always hold
 1. A date that fits all of my clues is never ruled out. The one exception is that a birth with no limit may cost another birth days at the calendar's ends.
 2. When I'm shown a clash, the clues that it lists can't all be true, even with every other clue left out.
@@ -36,6 +31,7 @@
 - A year has three or four digits, so the year 79 is written 0079.
 - Names and phrases match whatever their case, with or without a leading "the". They can't have a comma, and each is listed or defined once.
 - A defined phrase takes the place of a built-in meaning, such as "a month", where it's the whole length of time, age or date. It's refused there if it was defined as another kind of thing. As a length of time or an age, it's also refused after "at least" or "at most", or before "years old" or "year old". As a date, it's refused after "before" or "after", or as the whole range after "from". Inside a longer date, or as one end of a range, its words keep their built-in meaning. No phrase can be another phrase's range, even after those words.
+- `define early: before 1912` is refused if "1912" is defined too, since "early" would otherwise ignore that definition.
 - A phrase can't be just a month or a weekday, apart from a leading "the" or "a". That includes a month's first three letters, but not a weekday's, which no clue accepts.
 - A length of time can't be defined by a phrase whose last words are "after", "before", "same day" or "same day as", even if no clue uses it. Only whole words count, so "soon thereafter" can be.
 - Nor can it be defined by just "day", "week", "fortnight", "month" or "year". "A week", "the week" and "weeks" are three phrases, and defining one leaves the others alone.
@@ -45,6 +41,7 @@
 - "On a Friday, Saturday or Sunday" is refused, since it could be one list or two clues. A list of weekdays has "or" between all of its days.
 - "Friday 14 June to 20 June" is refused, since the weekday could be the scene's or the 14th's. That's whenever only a space or a comma separates weekdays, or a phrase defined as weekdays, from a range's first date, and that date has a day number.
 - Where a date could go, words that are also another scene's name are refused, as in "during the march". That covers a whole part, with or without its "on" or "from", a defined phrase, a weekday with its date, each of those two, each end of a range and each weekday in a list. It doesn't cover some words of a longer date or phrase, so a scene called "June" leaves "15 June" alone. A definition's range never names a scene. A name that reads as a date has to be written as it was listed, with or without "the", so "March" is never "the march".
+- "After Christmas" counts from the scene if Christmas is both a scene and a defined phrase. If the name also reads as a date with its year, as "1912" does, the clue is refused.
 - A line is refused if it has a line break of another kind between its words, such as a lone CR, even if it's a comment.
 - A clash always gives the book's years, even if it would be a clash in any years. It has no clue to spare, but there may be a shorter one.
 - A birth that no clue limits is shown as running to the ends of the calendar, in the years 1 and 9999.
@@ -55,6 +52,7 @@
 - A mark, `!` or `?`, goes between a page's number and its colon, and covers every clue on that line. A line has one mark at most, and no other heading takes one.
 - `--queries` takes sure clues, then unmarked ones, then doubtful ones, each by page, line and place in the sentence. It keeps each that can be true with those kept so far, and queries the rest.
 - Where weekdays are followed at once, in the same sentence, by one date with a day and a month, `--queries` takes the date and then the weekdays. A range doesn't count, even of one day, and nor does a defined date. A date that never was does. Queries and their "against" lines are listed by page, line and place in the sentence.
+- The date is also taken first in "on market day, 15 June", if market day is defined as weekdays.
 - A query is against clues that were kept before it was taken, with none to spare. Its suggestion goes by all the kept clues, and by no queried one, so two suggestions may not fit each other.
 - A suggested range of months includes both its ends, as in a clue. So if a scene is exactly 5 months after another, "3 months after" could be "4 to 5 months after", and "7 months after" could be "5 to 6 months after".
 - For a clue in weeks, fortnights or years, each side's distance is rounded to the nearest whole number of that unit, if exactly that many fits the kept clues. Otherwise it stays in days or months, and no other whole number is tried. A half rounds to the larger count, and a one-month range goes by its middle. A defined phrase goes by its definition's unit.
