@@ -86,6 +86,20 @@ fn refuses(input: Str, mistake: Str) {
   })
 }
 
+test "a vague phrase is refused until it's defined" with scenarios {
+  refuses(
+    "years: 1912\nscenes: the fire, the wedding\np. 1: the wedding is a few weeks after the fire",
+    `line 3: can't read "a few weeks" as a length of time. If it's a vague phrase, give its range in a "define" line`,
+  )
+}
+
+test "a list of weekdays can't have a comma" with scenarios {
+  refuses(
+    "years: 1912\nscenes: the fire\np. 1: the fire is on a Friday, Saturday or Sunday",
+    `line 3: the comma before "Saturday or Sunday" can be read in two ways. For one list, put "or" between all of its days. For two clues, put "on" after the comma`,
+  )
+}
+
 test "a length of time can't be defined with its \"after\"" with scenarios {
   input = """
     years: 1910 to 1914
@@ -127,6 +141,24 @@ test "a defined date can't follow \"before\"" with scenarios {
   )
 }
 
+test "a defined date can't follow \"before\" in another definition" with scenarios {
+  input = """
+    years: 1910 to 1914
+    scenes: the fire
+    define 1912: September 1912 to June 1913
+    define early: before 1912
+    p. 1: the fire is early
+    """
+  stderr = """
+    timeline: line 4: a phrase can't be both defined and used as another phrase's range
+    timeline: line 5: can't read "early" as a date or a weekday. If it's a vague phrase, give its range in a "define" line
+
+    """
+  with_tool(() => {
+    expect run_command("-", input: input) == CommandResult { exit_code: 2, stderr }
+  })
+}
+
 const both = "is both a date and a listed scene. Rename the scene, or write the date another way"
 
 test "a scene isn't taken for a weekday and a date" with scenarios {
@@ -151,6 +183,29 @@ test "a scene isn't taken for a defined date" with scenarios {
     p. 3: the fire is in 1913
     """
   refuses(input, "line 5: \"christmas\" {both}")
+}
+
+test "\"after Christmas\" counts from the scene, though it's a defined date too" with scenarios {
+  input = """
+    years: 1912 to 1913
+    scenes: Christmas, the fire
+    define Christmas: 25 December
+    p. 1: Christmas is at Christmas, in 1912
+    p. 2: the fire is after Christmas, on or before 2 January 1913
+    """
+  stdout = """
+    No clash in 4 clues.
+
+    Christmas: 1 possible day
+      Wed 25 Dec 1912
+
+    the fire: 8 possible days
+      Thu 26 Dec 1912 to Thu 2 Jan 1913
+
+    """
+  with_tool(() => {
+    expect run_command("-", input: input) == CommandResult { stdout }
+  })
 }
 
 test "phrases that are like the refused ones are still read" with scenarios {
@@ -264,6 +319,60 @@ test "--all lists every range" with scenarios {
   with_tool(() => {
     expect run_command("-", input: input).stdout.ends_with("(--all lists them)\n")
     expect run_command("--all -", input: input).stdout.ends_with("  Fri 13 Dec 1912\n")
+  })
+}
+
+test "a file can have a comment, and a clue before its years and scenes" with scenarios {
+  notes = "# Chapter 1\nPage 7: The fire was on the 13th.\n\nyear: 1912\nscene: the fire\n"
+  stdout = """
+    No clash in 1 clue.
+
+    the fire: 12 possible days
+      Sat 13 Jan 1912
+      Tue 13 Feb 1912
+      Wed 13 Mar 1912
+      Sat 13 Apr 1912
+      Mon 13 May 1912
+      Thu 13 Jun 1912
+      Sat 13 Jul 1912
+      Tue 13 Aug 1912
+      Fri 13 Sep 1912
+      Sun 13 Oct 1912
+      Wed 13 Nov 1912
+      Fri 13 Dec 1912
+
+    """
+  with_tool(() => {
+    scenarios.write_file("notes.txt", notes)
+    expect run_command("--all notes.txt") == CommandResult { stdout }
+  })
+}
+
+test "28 February is a month after 31 January, and a leap-day child's birthday" with scenarios {
+  input = """
+    years: 1913
+    scenes: the fire, the wedding
+    people: Ada
+    define winter: December to February
+    p. 1: Ada was born on 29 February 1896
+    p. 2: the fire is on 31 January
+    p. 3: the wedding is a month after the fire, in winter, when Ada is seventeen
+    """
+  stdout = """
+    No clash in 5 clues.
+
+    the fire: 1 possible day
+      Fri 31 Jan 1913
+
+    the wedding: 1 possible day
+      Fri 28 Feb 1913
+
+    Ada's birth: 1 possible day
+      Sat 29 Feb 1896
+
+    """
+  with_tool(() => {
+    expect run_command("-", input: input) == CommandResult { stdout }
   })
 }
 
@@ -487,6 +596,30 @@ test "so is a date with no year, a date after a comma and a birth's" with scenar
 
     Ada's birth: 1 possible day
       Tue 20 Jun 1893
+
+    """
+  prints_sheet(input, stdout)
+}
+
+test "a date is kept, and a phrase for its wrong weekday is queried" with scenarios {
+  input = """
+    years: 1912
+    scenes: the fire
+    define market day: Friday
+    p. 1: the fire is on market day, 15 June
+    """
+  stdout = """
+    With every scene in 1912, 1 query in 2 clues.
+
+    Query 1: p. 1: the fire is on market day (market day: Friday) [line 4]
+      against p. 1: the fire is 15 June [line 4]
+      could be: Saturday
+
+    With the queried clues set aside:
+    No clash in 1 clue.
+
+    the fire: 1 possible day
+      Sat 15 Jun 1912
 
     """
   prints_sheet(input, stdout)
@@ -1052,6 +1185,20 @@ test "there's no sheet if the kept clues or a clash need a birth outside the cal
     """
   with_tool(() => {
     expect run_command("--queries -", input: input) == CommandResult { exit_code: 2, stderr }
+  })
+}
+
+test "a move is advised if it would give a sheet, even one with a query" with scenarios {
+  input = """
+    years: 9999
+    scenes: the fire
+    people: Ada
+    p. 1: the fire is in May, in June
+    p. 2: Ada was born 2 years after the fire
+    """
+  with_tool(() => {
+    expect run_command("--queries -", input: input)
+      == CommandResult { exit_code: 2, stderr: too_late + move_earlier }
   })
 }
 
