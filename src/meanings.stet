@@ -31,10 +31,11 @@ spec fn is_about_person(
   }
 }
 
-// Each part has its own statements, in order.
+// Each part has its own statements, in order, and no comma before a year gets them refused.
 spec fn are_parts_of(glossary: Glossary, event: Size, text: Str, statements: [Statement]) -> Bool {
   opaque
-  split_parts(text) returns parts and any groups: List<List<Statement>> {
+  parts = split_parts(text)
+  refuse_split_dates(parts) returns _ and any groups: List<List<Statement>> {
     statements == groups.flat_map(group => group) and are_parts(glossary, event, parts, groups)
   }
 }

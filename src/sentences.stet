@@ -5,6 +5,7 @@ part meanings
 
 import ./amounts { Measure, Span }
 import ./calendar { Day }
+import ./commas { split_at_commas, split_parts, without_and }
 import ./facts { Fact }
 import ./gaps { Gap }
 import ./glossary { Glossary, Meaning, Phrase, Unreadable, cores_of, date_keys, key, plain }
@@ -63,8 +64,10 @@ fn read_parts(glossary: Glossary, event: Size, opening: Str, parts: Str) -> List
   claim if succeeds { are_parts_of(glossary, event, parts, result) }
 
   refuse_weekday_before_range(glossary, event, split_at_commas(parts))
-  var groups = List<List<Statement>>()
   texts = split_parts(parts)
+  refuse_split_dates(texts)
+
+  var groups = List<List<Statement>>()
   for at, part in texts {
     invariant groups.size == at
       and every done in 0..at { is_part(glossary, event, texts[done], groups[done]) }
@@ -150,71 +153,19 @@ fn read_statements(glossary: Glossary, event: Size, opening: Str, part: Str) -> 
   [statement("{opening} {part}", read_part(glossary, event, part))]
 }
 
-// Returns a sentence's parts, without the "and" that may come before each.
-fn split_parts(text: Str) -> List<Text> {
-  claim if succeeds {
-    result.size == split_at_commas(text).size
-      and every at, written in split_at_commas(text) { result[at] == without_and(written) }
-  }
-
-  parts = split_at_commas(text).map(part => "{without_and(part)}")
-  for at in 1..parts.size { refuse_split_date(parts[at - 1], parts[at]) }
-
-  parts
-}
-
-// The comma in "June 14, 1912" is dropped instead. By itself, that year would be taken for the
-// subject's, which is wrong for "after June 14, 1912".
-fn split_at_commas(text: Str) -> List<Text> {
-  // Each piece between two commas begins a part, unless it's a year or follows the rest of its
-  // date.
-  claim every piece in text.split_text(", ") {
-    times.parse_year(piece) is not none or any part in result { is_piece_of(piece, part) }
-  }
-
-  var parts = List<Text>()
-  for piece in text.split_text(", ") {
-    if edit parts.last() is some(previous) and continues_date(previous, piece) {
-      previous.add(" {piece}")
-    } else {
-      parts.push(piece)
-    }
-  }
-
-  parts
-}
-
-spec fn is_piece_of(piece: Str, part: Str) -> Bool {
-  piece.is_prefix_of(part) or any previous: Text {
-    continues_date(previous, piece) and (previous + " " + piece).is_prefix_of(part)
-  }
-}
-
-// Whether the comma between these is inside a date, as both are in "from June 14, 1912 to June 20,
-// 1912".
-fn continues_date(previous: Str, piece: Str) -> Bool {
-  times.parse_year(piece) is not none
-    or (times.begins_with_year(piece) and times.opens_range(plain(previous), plain(piece)))
-}
-
-fn without_and(piece: Str) -> Str {
-  if piece.cut(' ') is (first, some(rest)) and first.equals_no_case_ascii("and") {
-    rest
-  } else {
-    piece
-  }
-}
-
 // "June 14, 1912 to 1913" could be one range, or 14 June in either year.
-fn refuse_split_date(previous: Str, part: Str) {
-  if not times.begins_with_year(part) { return }
-  words = previous.words().list()
-  for at in 0..words.size {
-    start = words[at..].join(" ")
-    if times.looks_like_dates(plain("{start} {part}")) {
-      refuse(
-        "\"{start}, {part}\" can be read in two ways. For one range, leave out the comma. For two clues, put \"from\" after it"
-      )
+fn refuse_split_dates(parts: [Text]) {
+  for at in 1..parts.size {
+    part = parts[at]
+    if not times.begins_with_year(part) { continue }
+    words = parts[at - 1].words().list()
+    for cut in 0..words.size {
+      start = words[cut..].join(" ")
+      if times.looks_like_dates(plain("{start} {part}")) {
+        refuse(
+          "\"{start}, {part}\" can be read in two ways. For one range, leave out the comma. For two clues, put \"from\" after it"
+        )
+      }
     }
   }
 }
