@@ -1,7 +1,8 @@
 // Reads a sentence such as "the wedding is on a Saturday in June, three weeks after the fire".
 // Each part of it becomes a statement of its own, so that a clash can point to just that part.
+// Every reason to refuse a sentence is in refusals.stet.
 
-part meanings
+part meanings, refusals
 
 import ./amounts { Measure, Span }
 import ./calendar { Day }
@@ -50,14 +51,11 @@ pub fn read_sentence(glossary: Glossary, sentence: Str) -> List<Statement> {
       return statements
     }
 
-    refuse("expected \"{subject} {verb} born ...\", or an age and then \"at\" a listed scene")
+    refuse_without_birth_or_age(subject, verb)
   }
 
-  (subject, _, _) = splits.first() else {
-    refuse("a clue needs \"is\" or \"was\", as in \"the fire is in May\"")
-  }
-
-  refuse("\"{subject}\" isn't a listed scene or person")
+  (subject, _, _) = splits.first() else refuse_without_verb()
+  refuse_unlisted_subject(subject)
 }
 
 fn read_parts(glossary: Glossary, event: Size, opening: Str, parts: Str) -> List<Statement> {
@@ -75,75 +73,17 @@ fn read_parts(glossary: Glossary, event: Size, opening: Str, parts: Str) -> List
     groups.push(read_statements(glossary, event, opening, part))
   }
 
-  for at in 1..texts.size { refuse_split_weekdays(groups[at - 1], texts[at], groups[at]) }
-
+  refuse_split_weekdays(texts, groups)
   groups.flat_map(group => group)
-}
-
-// "Friday 14 June to 20 June" could be the Fridays in that range, or say that the 14th was one.
-fn refuse_weekday_before_range(glossary: Glossary, event: Size, parts: [Text]) {
-  for at, part in parts {
-    if phrase_for_part(glossary, without_and(part)) is not none { continue }
-
-    // The range goes on in the next part, in "Friday, June 14, 1912 to 1913".
-    rest = if parts.get(at + 1) is some(next) and times.begins_with_year(next) { next } else { "" }
-    words = part.words().list()
-    for cut in 0..words.size {
-      start = words[cut..].join(" ")
-      if not [start, "{start} {rest}"].any(text => times.is_range_from_a_day(plain(text))) {
-        continue
-      }
-
-      lead = if cut > 0 { words[..cut].join(" ") } else { parts.get(at - 1) else continue }
-      if ends_with_weekdays(glossary, without_and(lead)) {
-        refuse(
-          "a weekday just before \"{start}\" can be read in two ways. If the weekday is the {glossary.events[event].kind.name}'s, put \"from\" before the range. Otherwise, leave the weekday out"
-        )
-      }
-    }
-  }
-}
-
-fn ends_with_weekdays(glossary: Glossary, text: Str) -> Bool {
-  last = read_pattern(glossary, text)
-    else read_weekday_and_date(glossary, text).map(halves => halves[1].1)
-    else read_pattern(glossary, plain(text).trim_prefix("from ").trim_prefix("between "))
-  last?.value is some(:weekdays(_))
-}
-
-// "On a Friday, Saturday or Sunday" could be three days to choose from, or two clues that clash.
-fn refuse_split_weekdays(previous: [Statement], part: Str, statements: [Statement]) {
-  words = plain(part)
-  ends_a_list = words.contains(" or ") and times.without_preposition(words) == words
-  if ends_a_list and gives_weekdays(previous) and gives_weekdays(statements) {
-    refuse(
-      "the comma before \"{part}\" can be read in two ways. For one list, put \"or\" between all of its days. For two clues, put \"on\" after the comma"
-    )
-  }
-}
-
-fn gives_weekdays(statements: [Statement]) -> Bool {
-  statements.any(each => each.fact is :falls(_, :weekdays(_)))
 }
 
 fn read_statements(glossary: Glossary, event: Size, opening: Str, part: Str) -> List<Statement> {
   claim if succeeds { is_part(glossary, event, part, result) }
 
-  if phrase_for_part(glossary, part) is some(found) and found.meaning is not :time(_) {
-    refuse("can't read \"{part}\" as a date, since you defined \"{found.definition}\"")
-  }
-
+  refuse_amount_as_date(glossary, part)
   if read_weekday_and_date(glossary, part) is some(halves) {
     [(start, weekday), (end, date)] = halves
-    refuse_unclear_date(glossary, event, start)
-    refuse_unclear_date(glossary, event, end)
-
-    // A name can span the two halves, as "Friday the 13th" does.
-    refuse_if_scene(glossary, event, part)
-    if plain(start).split_text(" or ") is [_, .., last] {
-      refuse_if_scene(glossary, event, "{last} {end}")
-    }
-
+    refuse_unclear_halves(glossary, event, start, end)
     return [
       statement("{opening} {start}", falls(event, weekday)),
       statement("{opening} {end}", falls(event, date)),
@@ -151,23 +91,6 @@ fn read_statements(glossary: Glossary, event: Size, opening: Str, part: Str) -> 
   }
 
   [statement("{opening} {part}", read_part(glossary, event, part))]
-}
-
-// "June 14, 1912 to 1913" could be one range, or 14 June in either year.
-fn refuse_split_dates(parts: [Text]) {
-  for at in 1..parts.size {
-    part = parts[at]
-    if not times.begins_with_year(part) { continue }
-    words = parts[at - 1].words().list()
-    for cut in 0..words.size {
-      start = words[cut..].join(" ")
-      if times.looks_like_dates(plain("{start} {part}")) {
-        refuse(
-          "\"{start}, {part}\" can be read in two ways. For one range, leave out the comma. For two clues, put \"from\" after it"
-        )
-      }
-    }
-  }
 }
 
 // Splits "on a Saturday in June" or "on Friday the 13th" in two. Other parts need a comma between
@@ -214,7 +137,7 @@ fn read_part(glossary: Glossary, event: Size, part: Str) -> Reading<Fact> {
 
   text = plain(part)
   if text.strip_prefix("on the same day as ") is some(name) {
-    anchor = glossary.event(name) else refuse("\"{name}\" isn't a listed scene or birth")
+    anchor = glossary.event(name) else refuse_unlisted_anchor(name)
     return Reading { value: :follows(event, anchor, :elapsed(:days, 0, 0)) }
   }
 
@@ -223,7 +146,7 @@ fn read_part(glossary: Glossary, event: Size, part: Str) -> Reading<Fact> {
       if glossary.birth_of(person) is some(birth) { return read_age(glossary, event, birth, age) }
     }
 
-    refuse("expected a listed person and an age in \"{part}\"")
+    refuse_without_person_and_age(part)
   }
 
   read_order(glossary, event, part)
@@ -253,8 +176,7 @@ fn read_order(glossary: Glossary, event: Size, part: Str) -> Reading<Fact> {
   }
 
   (length, _, name) = splits.first() else refuse_undefined(part, "a date or a weekday")
-  or_date = if plain(length) is "" | "on or" { ", or a real date with its year" } else { "" }
-  refuse("\"{name}\" isn't a listed scene or birth{or_date}")
+  refuse_unlisted_anchor(name, could_be_date: plain(length) is "" | "on or")
 }
 
 fn phrase_for_part(glossary: Glossary, text: Str) -> Phrase? {
@@ -281,7 +203,7 @@ fn read_span(glossary: Glossary, text: Str) -> Reading<Span> {
     return Reading { value: span, definition: found.definition }
   }
 
-  refuse_if_defined(glossary, text, "a length of time")
+  refuse_defined_amount(glossary, text, "a length of time")
   Reading { value: amounts.parse_span(plain(text)) else refuse_undefined(text, "a length of time") }
 }
 
@@ -292,7 +214,7 @@ fn read_age(glossary: Glossary, event: Size, birth: Size, text: Str) -> Reading<
     return Reading { value: :follows(event, birth, age), definition: found.definition }
   }
 
-  refuse_if_defined(glossary, text, "an age")
+  refuse_defined_amount(glossary, text, "an age")
   age = amounts.parse_age(plain(text)) else refuse_undefined(text, "an age")
   Reading { value: :follows(event, birth, age) }
 }
@@ -338,47 +260,4 @@ fn cuts(text: Str, keywords: [Str]) -> List<(Text, Text, Text)> {
   }
 
   found
-}
-
-fn refuse(reason: Str) -> never { fail Unreadable { reason } }
-
-fn refuse_if_defined(glossary: Glossary, text: Str, kind: Str) {
-  [outer, inner] = cores_of(text)
-  found = glossary.phrase(text) else glossary.phrase(outer) else glossary.phrase(inner) else return
-  refuse("can't read \"{text}\" as {kind}, since you defined \"{found.definition}\"")
-}
-
-// "During the march" could be a month or a scene, and the year in "before 1912" could be the
-// calendar's or a defined one.
-fn refuse_unclear_date(glossary: Glossary, subject: Size, text: Str) {
-  claim if succeeds { ignores_no_phrase(glossary, text) }
-
-  refuse_if_scene(glossary, subject, text)
-
-  // A phrase is never taken apart, so "the run-up to the wedding" doesn't end at a scene.
-  if phrase_for_part(glossary, text) is not none { return }
-  for date in times.dates_in(plain(text)) { refuse_if_scene(glossary, subject, date) }
-  for date in date_keys(text) {
-    found = glossary.phrases.get(date) else continue
-    refuse("can't read \"{text}\" as a date, since you defined \"{found.definition}\"")
-  }
-}
-
-// A scene can be dated by its own name, as in "4 July is on 4 July".
-fn refuse_if_scene(glossary: Glossary, subject: Size, text: Str) {
-  words = plain(text)
-  for date in [words[..], times.without_preposition(words)] {
-    scene = glossary.event(date) else glossary.event(key(date)) else continue
-    if scene != subject and glossary.events[scene].kind is :scene {
-      refuse(
-        "\"{date}\" is both a date and a listed scene. Rename the scene, or write the date another way"
-      )
-    }
-  }
-}
-
-fn refuse_undefined(text: Str, kind: Str) -> never {
-  refuse(
-    "can't read \"{text}\" as {kind}. If it's a vague phrase, give its range in a \"define\" line"
-  )
 }
