@@ -16,6 +16,10 @@ pub type Meaning = span(Span) | age(Gap) | time(Pattern)
 // `definition` is as the editor wrote it, for a report to quote.
 pub data Phrase { meaning: Meaning, definition: Text }
 
+// What some words are read as: a clue's length of time or age, a clue's date, or a definition's
+// range, which may be any of those.
+pub type Role = amount | date | range
+
 // A person's name stands for their birth.
 type Name = event(Size) | person(birth: Size)
 
@@ -23,7 +27,7 @@ pub type Glossary {
   pub readonly events: List<Event> = [],
   names: Map<Text, Name> = Map(),
   pub readonly phrases: Map<Text, Phrase> = Map(),
-  ranges: Set<Text> = Set(),  // each definition's range, its cores and its date
+  phrase_keys_in_ranges: Set<Text> = Set(),  // Defining one of these would make a range unclear.
 }
 
 // Whether `meaning` is what the range in a definition says.
@@ -58,29 +62,35 @@ fn plain_dates(range: Str) -> Text {
   plain(joined)
 }
 
-pub fn key(name: Str) -> Text { plain(name).trim_prefix("the ") }
+pub fn without_the(text: Str) -> Text { plain(text).trim_prefix("the ") }
 
-// A name keeps its "the" if it would be a date without it, so that "March" isn't "the march".
-fn name_key(name: Str) -> Text {
-  if times.parse_pattern(key(name)) is none { key(name) } else { plain(name) }
+// The key of a phrase in `phrases`.
+pub fn phrase_key(phrase: Str) -> Text { without_the(phrase) }
+
+// The key of a scene, a birth or a person in `names`. A name keeps its "the" if it would be a date
+// without it, so that "March" isn't "the march".
+fn listed_key(name: Str) -> Text {
+  bare = without_the(name)
+  if times.parse_pattern(bare) is none { bare } else { plain(name) }
 }
 
-// Returns what's left of "at least a month", "twenty years old" or "in 1912" without the words
-// before it, and without those after it too. If either is a defined phrase, the editor can't have
-// meant its built-in meaning.
-pub fn cores_of(text: Str) -> [Text; 2] {
+// Returns the keys of the phrases that would be ignored if `text` were given its built-in meaning.
+// They're like the "a month" in "at least a month", the "twenty" in "twenty years old" and the
+// "1912" in "before 1912".
+fn phrase_keys_in(text: Str, role: Role) -> List<Text> {
   words = plain(text)
-  rest = words.strip_prefix("at least ")
+  amount = words.strip_prefix("at least ")
     else words.strip_prefix("at most ")
     else times.without_preposition(words)
-  [key(rest), key(amounts.without_years_old(rest))]
-}
+  age = amounts.without_years_old(amount)
+  date = times.without_opening(words)
 
-// Returns the keys that the date in "before 1912" or "from March to May" could be defined by. There
-// are two, since a date is still read if its "the" is doubled.
-pub fn date_keys(text: Str) -> [Text; 2] {
-  date = key(times.without_opening(plain(text)))
-  [date, key(date)]
+  // A key drops one "the". Dropping another here keeps a doubled one from hiding a phrase.
+  match role {
+    :amount => [text, without_the(amount), without_the(age)].map(phrase_key)
+    :date => [date, without_the(date)].map(phrase_key)
+    :range => [text, amount, age, date, without_the(date)].map(phrase_key)
+  }
 }
 
 pub fn Glossary.add_scene(edit self, name: Str) {
@@ -135,9 +145,9 @@ pub spec fn keeps_names(before: Glossary, after: Glossary) -> Bool {
 }
 
 fn Glossary.add_name(edit self, name: Str, meaning: Name) {
-  if name_key(name).is_empty() { fail Unreadable { reason: "a name is missing" } }
-  if @names.has(name_key(name)) { fail Unreadable { reason: "\"{name}\" is already listed" } }
-  @names[name_key(name)] = meaning
+  if listed_key(name).is_empty() { fail Unreadable { reason: "a name is missing" } }
+  if @names.has(listed_key(name)) { fail Unreadable { reason: "\"{name}\" is already listed" } }
+  @names[listed_key(name)] = meaning
 }
 
 pub fn Glossary.define(edit self, phrase: Str, range: Str) {
@@ -152,24 +162,24 @@ pub fn Glossary.define(edit self, phrase: Str, range: Str) {
 
   // No other phrase gains a meaning, or changes its own.
   claim every other: Text {
-    if fails or other != key(phrase) { @phrases.get(other) == (old @phrases).get(other) }
+    if fails or other != phrase_key(phrase) { @phrases.get(other) == (old @phrases).get(other) }
   }
 
-  if key(phrase).is_empty() or phrase.contains(", ") {
+  if phrase_key(phrase).is_empty() or phrase.contains(", ") {
     fail Unreadable { reason: "a phrase needs some words, and can't have a comma" }
   }
 
-  if @phrases.has(key(phrase)) {
+  if @phrases.has(phrase_key(phrase)) {
     fail Unreadable { reason: "\"{phrase}\" is already defined" }
   }
 
-  if times.is_month_or_weekday(key(phrase).trim_prefix("a ")) {
+  if times.is_month_or_weekday(phrase_key(phrase).trim_prefix("a ")) {
     fail Unreadable { reason: "\"{phrase}\" could be taken for a month or a weekday, so rename it" }
   }
 
-  dates = plain_dates(range)
-  range_keys: List<Text> = [key(dates)] + cores_of(dates) + date_keys(dates)
-  if range_keys.any(words => @phrases.has(words)) or @ranges.has(key(phrase)) {
+  range_keys = phrase_keys_in(plain_dates(range), :range)
+  if range_keys.any(words => @phrases.has(words))
+      or @phrase_keys_in_ranges.has(phrase_key(phrase)) {
     fail Unreadable { reason: "a phrase can't be both defined and used as another phrase's range" }
   }
 
@@ -179,8 +189,8 @@ pub fn Glossary.define(edit self, phrase: Str, range: Str) {
 
   if meaning is :span(_) { refuse_unusable_length(phrase) }
 
-  @phrases[key(phrase)] = Phrase { meaning, definition: "{phrase}: {range}" }
-  @ranges.extend(range_keys)
+  @phrases[phrase_key(phrase)] = Phrase { meaning, definition: "{phrase}: {range}" }
+  @phrase_keys_in_ranges.extend(range_keys)
 }
 
 // A clue's length of time is all that comes before its "after" or "before". These phrases wouldn't
@@ -209,11 +219,20 @@ fn parse_meaning(range: Str) -> Meaning? {
 
 // Finds a scene, or a birth by a name such as "Ada's birth".
 pub fn Glossary.event(self, name: Str) -> Size? {
-  if @names.get(name_key(name)) is some(:event(event)) { event } else { none }
+  if @names.get(listed_key(name)) is some(:event(event)) { event } else { none }
 }
 
 pub fn Glossary.birth_of(self, person: Str) -> Size? {
-  if @names.get(name_key(person)) is some(:person(birth)) { birth } else { none }
+  if @names.get(listed_key(person)) is some(:person(birth)) { birth } else { none }
 }
 
-pub fn Glossary.phrase(self, text: Str) -> Phrase? { @phrases.get(key(text)) }
+pub fn Glossary.phrase(self, text: Str) -> Phrase? { @phrases.get(phrase_key(text)) }
+
+// Finds a phrase that would be ignored if `text` were given its built-in meaning.
+pub fn Glossary.phrase_in(self, text: Str, role: Role) -> Phrase? {
+  for key in phrase_keys_in(text, role) {
+    if @phrases.get(key) is some(found) { return found }
+  }
+
+  none
+}

@@ -84,3 +84,18 @@ test "a unit alone can't be a length of time, but can with an article or as a pl
   var other = Glossary.new()
   other.define(unit, each("June to August", "20 to 29 years old"))
 }
+
+test "a phrase is found among just the words that can go around that kind of thing" {
+  var glossary = Glossary.new()
+  glossary.define("twenty", "19 to 21 years old")
+  glossary.define("1912", "September 1912 to June 1913")
+  (text, role, other) = each(
+    ("at least twenty", Role.amount, Role.date),
+    ("twenty years old", Role.amount, Role.date),
+    ("before 1912", Role.date, Role.amount),
+    ("from 1912", Role.date, Role.amount),
+  )
+
+  expect glossary.phrase_in(text, each(role, :range)) is not none
+  expect glossary.phrase_in(text, other) is none
+}

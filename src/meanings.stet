@@ -154,8 +154,13 @@ pub spec fn means_time(glossary: Glossary, text: Str, pattern: Pattern) -> Bool 
   times.says_pattern(plain(text), pattern)
 }
 
+// Neither the "a month" in "at least a month" nor the "twenty" in "twenty years old" is a phrase.
 spec fn has_no_phrase_inside(glossary: Glossary, text: Str) -> Bool {
-  every core in cores_of(text) { glossary.phrase(core) is none }
+  rest = plain(text).strip_prefix("at least ")
+    else plain(text).strip_prefix("at most ")
+    else times.without_preposition(plain(text))
+  glossary.phrase(without_the(rest)) is none
+    and glossary.phrase(without_the(amounts.without_years_old(rest))) is none
 }
 
 // Unless all of `text` is a phrase, the date after its "before" or "after" isn't one.

@@ -1,7 +1,7 @@
 // Reads the editor's file of notes, in which each line is a heading, a colon and some text.
 
 import ./book { Book, Clue, Mark, Years }
-import ./glossary { Glossary, Unreadable, keeps_names, key, plain, says_range }
+import ./glossary { Glossary, Unreadable, keeps_names, phrase_key, plain, says_range }
 import ./sentences { Statement }
 import ./times
 
@@ -55,7 +55,7 @@ spec fn has_phrase(glossary: Glossary, words: Str, range: Str) -> Bool {
 }
 
 spec fn defines(line: Line, known: Str) -> Bool {
-  line.entry is :definition(words) and key(words) == known
+  line.entry is :definition(words) and phrase_key(words) == known
 }
 
 // Whether each name that's listed stands for its own scene or birth.

@@ -118,10 +118,7 @@ fn refuse_unclear_date(glossary: Glossary, subject: Size, text: Str) {
   // A phrase is never taken apart, so "the run-up to the wedding" doesn't end at a scene.
   if phrase_for_part(glossary, text) is not none { return }
   for date in times.dates_in(plain(text)) { refuse_if_scene(glossary, subject, date) }
-  for date in date_keys(text) {
-    found = glossary.phrases.get(date) else continue
-    refuse_for_phrase(text, "a date", found)
-  }
+  if glossary.phrase_in(text, :date) is some(found) { refuse_for_phrase(text, "a date", found) }
 }
 
 // Each half of "on Monday or Friday the 13th" has to be clear by itself. A scene's name can also
@@ -144,7 +141,7 @@ fn refuse_unclear_halves(glossary: Glossary, subject: Size, weekdays: Str, date:
 fn refuse_if_scene(glossary: Glossary, subject: Size, text: Str) {
   words = plain(text)
   for date in [words[..], times.without_preposition(words)] {
-    scene = glossary.event(date) else glossary.event(key(date)) else continue
+    scene = glossary.event(date) else glossary.event(without_the(date)) else continue
     if scene != subject and glossary.events[scene].kind is :scene {
       refuse(
         "\"{date}\" is both a date and a listed scene. Rename the scene, or write the date another way"
@@ -164,9 +161,7 @@ fn refuse_amount_as_date(glossary: Glossary, part: Str) {
 
 // With "a month" defined, "at least a month" could mean the calendar's month or the editor's.
 fn refuse_defined_amount(glossary: Glossary, text: Str, kind: Str) {
-  [outer, inner] = cores_of(text)
-  found = glossary.phrase(text) else glossary.phrase(outer) else glossary.phrase(inner) else return
-  refuse_for_phrase(text, kind, found)
+  if glossary.phrase_in(text, :amount) is some(found) { refuse_for_phrase(text, kind, found) }
 }
 
 fn refuse_for_phrase(text: Str, kind: Str, phrase: Phrase) -> never {
