@@ -11,6 +11,8 @@ import ./times
 // Why a line of the notes can't be used.
 pub data Unreadable { reason: Text }
 
+pub fn refuse(reason: Str) -> never { fail Unreadable { reason } }
+
 pub type Meaning = span(Span) | age(Gap) | time(Pattern)
 
 // `definition` is as the editor wrote it, for a report to quote.
@@ -145,9 +147,10 @@ pub spec fn keeps_names(before: Glossary, after: Glossary) -> Bool {
 }
 
 fn Glossary.add_name(edit self, name: Str, meaning: Name) {
-  if listed_key(name).is_empty() { fail Unreadable { reason: "a name is missing" } }
-  if @names.has(listed_key(name)) { fail Unreadable { reason: "\"{name}\" is already listed" } }
-  @names[listed_key(name)] = meaning
+  key = listed_key(name)
+  if key.is_empty() { refuse("a name is missing") }
+  if @names.has(key) { refuse("\"{name}\" is already listed") }
+  @names[key] = meaning
 }
 
 pub fn Glossary.define(edit self, phrase: Str, range: Str) {
@@ -165,47 +168,10 @@ pub fn Glossary.define(edit self, phrase: Str, range: Str) {
     if fails or other != phrase_key(phrase) { @phrases.get(other) == (old @phrases).get(other) }
   }
 
-  if phrase_key(phrase).is_empty() or phrase.contains(", ") {
-    fail Unreadable { reason: "a phrase needs some words, and can't have a comma" }
-  }
-
-  if @phrases.has(phrase_key(phrase)) {
-    fail Unreadable { reason: "\"{phrase}\" is already defined" }
-  }
-
-  if times.is_month_or_weekday(phrase_key(phrase).trim_prefix("a ")) {
-    fail Unreadable { reason: "\"{phrase}\" could be taken for a month or a weekday, so rename it" }
-  }
-
   range_keys = phrase_keys_in(plain_dates(range), :range)
-  if range_keys.any(words => @phrases.has(words))
-      or @phrase_keys_in_ranges.has(phrase_key(phrase)) {
-    fail Unreadable { reason: "a phrase can't be both defined and used as another phrase's range" }
-  }
-
-  meaning = parse_meaning(range) else fail Unreadable {
-    reason: "\"{range}\" isn't a range like \"2 to 5 weeks\", \"20 to 29 years old\" or \"June to August\"",
-  }
-
-  if meaning is :span(_) { refuse_unusable_length(phrase) }
-
+  meaning = @check_definition(phrase, range, range_keys)
   @phrases[phrase_key(phrase)] = Phrase { meaning, definition: "{phrase}: {range}" }
   @phrase_keys_in_ranges.extend(range_keys)
-}
-
-// A clue's length of time is all that comes before its "after" or "before". These phrases wouldn't
-// be found there, so the clues that they were meant for would keep their built-in meaning.
-fn refuse_unusable_length(phrase: Str) {
-  reason = match plain(phrase).words().list() {
-    [.., last] if last is "after" | "before" =>
-      "a length of time doesn't include its \"{last}\", so leave that word off \"{phrase}\""
-    [.., "same", "day"] | [.., "same", "day", "as"] => "\"the same day\" is always exact, so give \"{phrase}\" a name that can go before \"after\" or \"before\""
-    [unit] if Measure.from_name(unit) is not none =>
-      "\"{phrase}\" isn't a whole length of time, so put \"a\" or \"the\" before it"
-    else => return
-  }
-
-  fail Unreadable { reason }
 }
 
 fn parse_meaning(range: Str) -> Meaning? {
@@ -235,4 +201,46 @@ pub fn Glossary.phrase_in(self, text: Str, role: Role) -> Phrase? {
   }
 
   none
+}
+
+// ---- Refusing a definition
+
+// Returns what the range means, unless there's a reason to refuse the definition.
+fn Glossary.check_definition(self, phrase: Str, range: Str, range_keys: [Text]) -> Meaning {
+  key = phrase_key(phrase)
+  if key.is_empty() or phrase.contains(", ") {
+    refuse("a phrase needs some words, and can't have a comma")
+  }
+
+  if @phrases.has(key) { refuse("\"{phrase}\" is already defined") }
+  if times.is_month_or_weekday(key.trim_prefix("a ")) {
+    refuse("\"{phrase}\" could be taken for a month or a weekday, so rename it")
+  }
+
+  // A range has its built-in meaning, so it would ignore a phrase from an earlier or a later line.
+  if range_keys.any(each => @phrases.has(each)) or @phrase_keys_in_ranges.has(key) {
+    refuse("a phrase can't be both defined and used as another phrase's range")
+  }
+
+  meaning = parse_meaning(range) else refuse(
+    "\"{range}\" isn't a range like \"2 to 5 weeks\", \"20 to 29 years old\" or \"June to August\""
+  )
+
+  if meaning is :span(_) { refuse_unusable_length(phrase) }
+  meaning
+}
+
+// A clue's length of time is all that comes before its "after" or "before". These phrases wouldn't
+// be found there, so the clues that they were meant for would keep their built-in meaning.
+fn refuse_unusable_length(phrase: Str) {
+  reason = match plain(phrase).words().list() {
+    [.., last] if last is "after" | "before" =>
+      "a length of time doesn't include its \"{last}\", so leave that word off \"{phrase}\""
+    [.., "same", "day"] | [.., "same", "day", "as"] => "\"the same day\" is always exact, so give \"{phrase}\" a name that can go before \"after\" or \"before\""
+    [unit] if Measure.from_name(unit) is not none =>
+      "\"{phrase}\" isn't a whole length of time, so put \"a\" or \"the\" before it"
+    else => return
+  }
+
+  refuse(reason)
 }

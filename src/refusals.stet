@@ -3,8 +3,6 @@
 
 part of sentences
 
-fn refuse(reason: Str) -> never { fail Unreadable { reason } }
-
 // ---- Words that have no reading
 //
 // These are called once reading has failed, and always refuse.

@@ -9,7 +9,7 @@ import ./calendar { Day }
 import ./commas { split_at_commas, split_parts, without_and }
 import ./facts { Fact }
 import ./gaps { Gap }
-import ./glossary { Glossary, Meaning, Phrase, Unreadable, plain, without_the }
+import ./glossary { Glossary, Meaning, Phrase, plain, refuse, without_the }
 import ./patterns { Pattern }
 import ./times { Side }
 

@@ -1,5 +1,6 @@
 import time
 import ./author
+import ./glossary { Unreadable }
 import ./helpers { day }
 
 const fire = 0
