@@ -6,21 +6,21 @@ import ./gaps { Gap, Unit, moved }
 // No larger count of days, let alone of years, could fit in the calendar.
 type Count = Int where 0 <= it <= calendar.last_day
 
-// A length of time. It has no upper limit if `most` is none. Its limits count `unit`s, and
-// `measure` is what it was written in, so three weeks are 21 days.
-pub data Span { unit: Unit, least: Int, most: Int?, measure: Measure }
+// A length of time. It has no upper limit if `most` is none. `measure` is what it was written in,
+// and its limits count that measure's unit, so three weeks are 21 days.
+pub data Span { least: Int, most: Int?, measure: Measure }
 
 // ---- What the words mean
 
 // Whether `day` is this long after `anchor`.
 pub spec fn Span.is_after(self, anchor: Day, day: Day) -> Bool {
-  day >= moved(anchor, @least, @unit)
-    and if @most is some(most) { day <= moved(anchor, most, @unit) }
+  day >= moved(anchor, @least, @measure.unit)
+    and if @most is some(most) { day <= moved(anchor, most, @measure.unit) }
 }
 
 pub spec fn Span.is_before(self, anchor: Day, day: Day) -> Bool {
-  day <= moved(anchor, -@least, @unit)
-    and if @most is some(most) { day >= moved(anchor, -most, @unit) }
+  day <= moved(anchor, -@least, @measure.unit)
+    and if @most is some(most) { day >= moved(anchor, -most, @measure.unit) }
 }
 
 // Whether all of `text` is "at least N", "at most N", "N to M" or "N", and gives these limits when
@@ -56,8 +56,10 @@ spec fn spells(text: Str, number: Int) -> Bool {
   if number % 10 == 0 { text == round } else { text == round + "-" + small_numbers[number % 10] }
 }
 
+// It gives each measure's unit and size for itself, so that it checks the table of them too.
 pub spec fn says_span(text: Str, span: Span) -> Bool {
-  Span { unit, least, most, measure } = span
+  Span { least, most, measure } = span
+  unit = measure.unit
   if text == "the day" {
     return unit is :days and least == 1 and most == 1 and measure is :day
   }
@@ -96,13 +98,13 @@ pub proof fn keeps_its_side(text: Str, span: Span, anchor: Day, day: Day) {
 pub fn Span.after(self) -> Gap {
   claim every anchor: Day, day: Day { result.allows(anchor, day) == @is_after(anchor, day) }
 
-  :elapsed(@unit, @least, @most)
+  :elapsed(@measure.unit, @least, @most)
 }
 
 pub fn Span.before(self) -> Gap {
   claim every anchor: Day, day: Day { result.allows(anchor, day) == @is_before(anchor, day) }
 
-  :elapsed(@unit, @most.map(most => -most), -@least)
+  :elapsed(@measure.unit, @most.map(most => -most), -@least)
 }
 
 pub table Measure | unit: Unit | size: Int {
@@ -117,19 +119,12 @@ pub table Measure | unit: Unit | size: Int {
 pub fn parse_span(text: Str) -> Span? {
   claim every span: Span { (result == span) == says_span(text, span) }
 
-  if text == "the day" {
-    return Span { unit: :days, least: 1, most: 1, measure: :day }
-  }
+  if text == "the day" { return Span { least: 1, most: 1, measure: :day } }
 
   (counts, noun) = text.cut_last(' ')
   measure = try Measure.from_name((try noun).trim_suffix("s"))
   (least, most) = try parse_counts(counts)
-  Span {
-    unit: measure.unit,
-    least: least * measure.size,
-    most: most.map(n => n * measure.size),
-    measure,
-  }
+  Span { least: least * measure.size, most: most.map(n => n * measure.size), measure }
 }
 
 // Reads "nineteen", "20 to 29 years old" or "at most 5".

@@ -5,13 +5,13 @@ test "numbers are in digits or in words" {
 }
 
 test "weeks are counted in days, and years in months" {
-  expect parse_span("three weeks") == Span { unit: :days, least: 21, most: 21, measure: :week }
-  expect parse_span("a fortnight") == Span { unit: :days, least: 14, most: 14, measure: :fortnight }
-  expect parse_span("the day") == Span { unit: :days, least: 1, most: 1, measure: :day }
-  expect parse_span("2 to 3 years") == Span { unit: :months, least: 24, most: 36, measure: :year }
-  expect parse_span("at least a month")
-    == Span { unit: :months, least: 1, most: none, measure: :month }
-  expect parse_span("at most 10 days") == Span { unit: :days, least: 0, most: 10, measure: :day }
+  expect parse_span("three weeks") == Span { least: 21, most: 21, measure: :week }
+  expect parse_span("a fortnight") == Span { least: 14, most: 14, measure: :fortnight }
+  expect parse_span("the day") == Span { least: 1, most: 1, measure: :day }
+  expect parse_span("2 to 3 years") == Span { least: 24, most: 36, measure: :year }
+  expect parse_span("at least a month") == Span { least: 1, most: none, measure: :month }
+  expect parse_span("at most 10 days") == Span { least: 0, most: 10, measure: :day }
+  expect Measure.all.map(measure => measure.unit) == [:days, :days, :days, :months, :months]
 }
 
 test "a vague or backward length of time isn't read" {

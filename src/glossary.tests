@@ -22,7 +22,7 @@ test "a phrase is a length of time, an age or a time of year" {
   glossary.define("in her twenties", "20 to 29 years old")
   glossary.define("the weekend", "Saturday or Sunday")
   expect glossary.phrase("A few weeks")?.meaning
-    == :span(Span { unit: :days, least: 14, most: 35, measure: :week })
+    == :span(Span { least: 14, most: 35, measure: :week })
   expect glossary.phrase("in her twenties")?.meaning == :age(:age(20, 29))
   expect glossary.phrase("weekend")?.meaning == :time(:weekdays([:saturday, :sunday]))
   expect glossary.phrase("a few days") is none

@@ -163,16 +163,19 @@ fn read_order(glossary: Glossary, event: Size, part: Str) -> Reading<Fact> {
 
   for side in Side.all {
     anchor = glossary.event(plain(part).strip_prefix(side.words) else continue) else continue
-    span = Span { unit: :days, least: side.least_days, most: none, measure: :day }
-    return Reading { value: follows(event, anchor, span, side.is_later) }
+    return Reading { value: :follows(event, anchor, side.gap) }
   }
 
   splits = cuts(part, ["after", "before"])
   for (length, word, name) in splits {
     anchor = glossary.event(name) else continue
     span = read_span(glossary, length)
-    fact = follows(event, anchor, span.value, plain(word) == "after")
-    return Reading { value: fact, definition: span.definition, measure: span.value.measure }
+    gap = if plain(word) == "after" { span.value.after() } else { span.value.before() }
+    return Reading {
+      value: :follows(event, anchor, gap),
+      definition: span.definition,
+      measure: span.value.measure,
+    }
   }
 
   (length, _, name) = splits.first() else refuse_undefined(part, "a date or a weekday")
@@ -225,10 +228,6 @@ fn falls(event: Size, pattern: Reading<Pattern>) -> Reading<Fact> {
     definition: pattern.definition,
     is_one_date: pattern.is_one_date,
   }
-}
-
-fn follows(event: Size, anchor: Size, span: Span, is_later: Bool) -> Fact {
-  :follows(event, anchor, if is_later { span.after() } else { span.before() })
 }
 
 fn statement(words: Str, reading: Reading<Fact>) -> Statement {

@@ -4,17 +4,18 @@ import time
 import ./calendar {
   Date, Day, Weekday, Year, day_of_month, far_ahead, long_ago, month_of_year, year_of,
 }
+import ./gaps { Gap }
 import ./patterns { MonthDay, Pattern }
 
 // A date as it's written, in which some parts may be missing.
 data PartialDate { year: Year? = none, month: Int? = none, day: Int? = none }
 
-// Which side of something a clue puts its subject on.
-pub table Side | words: Str      | is_later: Bool | least_days: Int {
-  on_or_after  | "on or after "  | true           | 0
-  on_or_before | "on or before " | false          | 0
-  after        | "after "        | true           | 1
-  before       | "before "       | false          | 1
+// Which side of something a clue puts its subject on. `gap` is for a side of another event.
+pub table Side | words: Str      | gap: Gap {
+  on_or_after  | "on or after "  | :elapsed(:days, 0, none)
+  on_or_before | "on or before " | :elapsed(:days, none, 0)
+  after        | "after "        | :elapsed(:days, 1, none)
+  before       | "before "       | :elapsed(:days, none, -1)
 }
 
 const no_day = Pattern.period(1, 0)
