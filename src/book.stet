@@ -23,7 +23,7 @@ pub data Clue {
   fact: Fact,
   mark: Mark = :unmarked,
   measure: Measure? = none,
-  is_weekday_of_date: Bool = false,  // it's the "Friday" in "Friday 15 June"
+  waits_for_date: Bool = false,  // it's the "Friday" in "Friday 15 June", so is taken second
 }
 
 pub data Book { years: Years, events: List<Event>, clues: List<Clue> }

@@ -121,6 +121,7 @@ spec fn quotes(clue: Clue, page: Int, mark: Mark, line: Int, statement: Statemen
     and clue.wording == statement.wording
     and clue.fact == statement.fact
     and clue.measure == statement.measure
+    and clue.waits_for_date == statement.waits_for_date
 }
 
 // ---- Reading them
@@ -238,8 +239,7 @@ fn clues_on(line: Line, glossary: Glossary) -> List<Clue> {
       fact: statement.fact,
       mark,
       measure: statement.measure,
-      is_weekday_of_date: statement.fact is :falls(_, :weekdays(_))
-        and statements.get(place + 1)?.is_one_date == true,
+      waits_for_date: statement.waits_for_date,
     }
   })
 }

@@ -73,10 +73,11 @@ pub fn sort_out(book: Book) -> Sorted {
   Sorted { kept: Book { ..book, clues: kept }, queries }
 }
 
-// In "Friday 15 June" the weekday is the likelier slip, so it's taken just after the date.
-fn turn_of(clue: Clue) -> (Int, Int, Int, Int, Int) {
-  wait = Int(clue.is_weekday_of_date)
-  (Int(clue.mark), clue.page, clue.line, clue.place + wait, wait)
+// Clues are taken by mark, page, line and place. Places are doubled to leave a gap after each clue,
+// and a weekday that waits is taken in the gap after its date, which is the next clue.
+fn turn_of(clue: Clue) -> (Int, Int, Int, Int) {
+  in_sentence = if clue.waits_for_date { 2 * (clue.place + 1) + 1 } else { 2 * clue.place }
+  (Int(clue.mark), clue.page, clue.line, in_sentence)
 }
 
 // Leaves out most of the clues that have no part in their clash. Finding that some clues still

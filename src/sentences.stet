@@ -13,18 +13,17 @@ import ./glossary { Glossary, Meaning, Phrase, plain, refuse, without_the }
 import ./patterns { Pattern }
 import ./times { Side }
 
-// `wording` is a whole sentence, and ends with the definition of any phrase in it.
-// `is_one_date` says that it gives a day and a month, and isn't a range or a phrase.
-pub data Statement { wording: Text, fact: Fact, measure: Measure?, is_one_date: Bool }
-
-// A value that was read, and the definition that it came from if it was a phrase. A fact has a
-// `measure` if it came from a length of time.
-data Reading<T> {
-  value: T,
-  definition: Text? = none,
+// What one clue says. `wording` is a whole sentence, and ends with the definition of any phrase in
+// it. `measure` and `waits_for_date` are as in a Clue.
+pub data Statement {
+  wording: Text,
+  fact: Fact,
   measure: Measure? = none,
-  is_one_date: Bool = false,
+  waits_for_date: Bool = false,
 }
+
+// A date, a length of time or an age, and the definition that it came from if it was a phrase.
+data Reading<T> { value: T, definition: Text? = none }
 
 // `sentence` has one space between its words.
 pub fn read_sentence(glossary: Glossary, sentence: Str) -> List<Statement> {
@@ -46,7 +45,7 @@ pub fn read_sentence(glossary: Glossary, sentence: Str) -> List<Statement> {
 
     for (age, _, scene) in cuts(rest, ["at", "in", "during"]) {
       event = glossary.event(scene) else continue
-      statements: List<Statement> = [statement(sentence, read_age(glossary, event, birth, age))]
+      statements: List<Statement> = [aged(event, birth, sentence, read_age(glossary, age))]
       prove is_about_person(glossary, birth, rest, statements)
       return statements
     }
@@ -70,33 +69,45 @@ fn read_parts(glossary: Glossary, event: Size, opening: Str, parts: Str) -> List
     invariant groups.size == at
       and every done in 0..at { is_part(glossary, event, texts[done], groups[done]) }
 
-    groups.push(read_statements(glossary, event, opening, part))
+    groups.push(read_statements(glossary, event, opening, part, texts.get(at + 1) else ""))
   }
 
   refuse_split_weekdays(texts, groups)
   groups.flat_map(group => group)
 }
 
-fn read_statements(glossary: Glossary, event: Size, opening: Str, part: Str) -> List<Statement> {
+// `next` is the part after this one, and is empty at the end of the sentence.
+fn read_statements(
+  glossary: Glossary,
+  event: Size,
+  opening: Str,
+  part: Str,
+  next: Str,
+) -> List<Statement> {
   claim if succeeds { is_part(glossary, event, part, result) }
 
   refuse_amount_as_date(glossary, part)
+  if read_pattern(glossary, part) is some(date) {
+    refuse_unclear_date(glossary, event, part)
+    return [falls(glossary, event, "{opening} {part}", date, next)]
+  }
+
   if read_weekday_and_date(glossary, part) is some(halves) {
     [(start, weekday), (end, date)] = halves
     refuse_unclear_halves(glossary, event, start, end)
     return [
-      statement("{opening} {start}", falls(event, weekday)),
-      statement("{opening} {end}", falls(event, date)),
+      falls(glossary, event, "{opening} {start}", weekday, next: end),
+      falls(glossary, event, "{opening} {end}", date, next),
     ]
   }
 
-  [statement("{opening} {part}", read_part(glossary, event, part))]
+  [read_gap(glossary, event, "{opening} {part}", part)]
 }
 
 // Splits "on a Saturday in June" or "on Friday the 13th" in two. Other parts need a comma between
-// them, because "a week after the fire in June" could be read in two ways.
+// them, because "a week after the fire in June" could be read in two ways. Try `read_pattern`
+// first, since this would take a phrase apart.
 fn read_weekday_and_date(glossary: Glossary, part: Str) -> [(Text, Reading<Pattern>); 2]? {
-  claim if result is not none { defined_as(glossary, part) is not some(:time(_)) }
   claim if result is some(halves) {
     any at in 0..part.size {
       part[at] == ' '
@@ -107,7 +118,6 @@ fn read_weekday_and_date(glossary: Glossary, part: Str) -> [(Text, Reading<Patte
     }
   }
 
-  if read_pattern(glossary, part) is not none { return none }
   for at, byte in part.bytes {
     if byte != ' ' { continue }
     (start, end) = (part[..at], part[at + 1..])
@@ -120,42 +130,32 @@ fn read_weekday_and_date(glossary: Glossary, part: Str) -> [(Text, Reading<Patte
   none
 }
 
-fn read_part(glossary: Glossary, event: Size, part: Str) -> Reading<Fact> {
-  claim if succeeds {
-    gives_time(glossary, event, part, result.value)
-      or gives_gap(glossary, event, part, result.value)
-  }
-
-  claim if succeeds and defined_as(glossary, part) is some(:time(_)) {
-    gives_time(glossary, event, part, result.value)
-  }
-
-  if read_pattern(glossary, part) is some(pattern) {
-    refuse_unclear_date(glossary, event, part)
-    return falls(event, pattern)
-  }
+// Reads a part that counts from another event.
+fn read_gap(glossary: Glossary, event: Size, wording: Str, part: Str) -> Statement {
+  claim if succeeds { gives_gap(glossary, event, part, result.fact) }
 
   text = plain(part)
   if text.strip_prefix("on the same day as ") is some(name) {
     anchor = glossary.event(name) else refuse_unlisted_anchor(name)
-    return Reading { value: :follows(event, anchor, :elapsed(:days, 0, 0)) }
+    return Statement { wording, fact: :follows(event, anchor, :elapsed(:days, 0, 0)) }
   }
 
   if text.strip_prefix("when ") is some(clause) {
     for (person, _, age) in cuts(clause, ["is", "was"]) {
-      if glossary.birth_of(person) is some(birth) { return read_age(glossary, event, birth, age) }
+      birth = glossary.birth_of(person) else continue
+      return aged(event, birth, wording, read_age(glossary, age))
     }
 
     refuse_without_person_and_age(part)
   }
 
-  read_order(glossary, event, part)
+  read_order(glossary, event, wording, part)
 }
 
 // Reads "after the fire", "on or before the fire" or "three weeks after the fire".
-fn read_order(glossary: Glossary, event: Size, part: Str) -> Reading<Fact> {
+fn read_order(glossary: Glossary, event: Size, wording: Str, part: Str) -> Statement {
   claim if succeeds {
-    result.value is :follows(subject, anchor, gap)
+    result.fact is :follows(subject, anchor, gap)
       and subject == event
       and (is_order(glossary, plain(part), anchor, gap)
         or is_elapsed_time(glossary, part, anchor, gap))
@@ -163,7 +163,7 @@ fn read_order(glossary: Glossary, event: Size, part: Str) -> Reading<Fact> {
 
   for side in Side.all {
     anchor = glossary.event(plain(part).strip_prefix(side.words) else continue) else continue
-    return Reading { value: :follows(event, anchor, side.gap) }
+    return Statement { wording, fact: :follows(event, anchor, side.gap) }
   }
 
   splits = cuts(part, ["after", "before"])
@@ -171,9 +171,9 @@ fn read_order(glossary: Glossary, event: Size, part: Str) -> Reading<Fact> {
     anchor = glossary.event(name) else continue
     span = read_span(glossary, length)
     gap = if plain(word) == "after" { span.value.after() } else { span.value.before() }
-    return Reading {
-      value: :follows(event, anchor, gap),
-      definition: span.definition,
+    return Statement {
+      wording: with_definition(wording, span.definition),
+      fact: :follows(event, anchor, gap),
       measure: span.value.measure,
     }
   }
@@ -190,10 +190,8 @@ fn read_pattern(glossary: Glossary, text: Str) -> Reading<Pattern>? {
   claim if result is some(reading) { means_time(glossary, text, reading.value) }
   claim if defined_as(glossary, text) is some(:time(_)) { result is not none }
 
-  found = phrase_for_part(glossary, text) else {
-    words = plain(text)
-    return Reading { value: try times.parse_pattern(words), is_one_date: times.is_one_date(words) }
-  }
+  found = phrase_for_part(glossary, text)
+    else return Reading { value: try times.parse_pattern(plain(text)) }
 
   :time(pattern) = found.meaning else return none
   Reading { value: pattern, definition: found.definition }
@@ -210,34 +208,49 @@ fn read_span(glossary: Glossary, text: Str) -> Reading<Span> {
   Reading { value: amounts.parse_span(plain(text)) else refuse_undefined(text, "a length of time") }
 }
 
-fn read_age(glossary: Glossary, event: Size, birth: Size, text: Str) -> Reading<Fact> {
-  claim if succeeds { gives_age(glossary, event, birth, text, result.value) }
+fn read_age(glossary: Glossary, text: Str) -> Reading<Gap> {
+  claim if succeeds { means_age(glossary, text, result.value) }
 
   if glossary.phrase(text) is some(found) and found.meaning is :age(age) {
-    return Reading { value: :follows(event, birth, age), definition: found.definition }
+    return Reading { value: age, definition: found.definition }
   }
 
   refuse_defined_amount(glossary, text, "an age")
-  age = amounts.parse_age(plain(text)) else refuse_undefined(text, "an age")
-  Reading { value: :follows(event, birth, age) }
+  Reading { value: amounts.parse_age(plain(text)) else refuse_undefined(text, "an age") }
 }
 
-fn falls(event: Size, pattern: Reading<Pattern>) -> Reading<Fact> {
-  Reading {
-    value: :falls(event, pattern.value),
-    definition: pattern.definition,
-    is_one_date: pattern.is_one_date,
-  }
-}
-
-fn statement(words: Str, reading: Reading<Fact>) -> Statement {
-  aside = if reading.definition is some(definition) { " ({definition})" } else { "" }
+// `next` is the words of the statement after this one.
+fn falls(
+  glossary: Glossary,
+  event: Size,
+  wording: Str,
+  date: Reading<Pattern>,
+  next: Str,
+) -> Statement {
   Statement {
-    wording: "{words}{aside}",
-    fact: reading.value,
-    measure: reading.measure,
-    is_one_date: reading.is_one_date,
+    wording: with_definition(wording, date.definition),
+    fact: :falls(event, date.value),
+    waits_for_date: waits_for_date(glossary, date.value, next),
   }
+}
+
+// In "Friday 15 June" the weekday is the likelier slip, so --queries takes the date first. That's
+// only for one date with a day and a month, and not for a range or a phrase.
+fn waits_for_date(glossary: Glossary, pattern: Pattern, next: Str) -> Bool {
+  pattern is :weekdays(_)
+    and times.is_one_date(plain(next))
+    and phrase_for_part(glossary, next) is none
+}
+
+fn aged(event: Size, birth: Size, wording: Str, age: Reading<Gap>) -> Statement {
+  Statement {
+    wording: with_definition(wording, age.definition),
+    fact: :follows(event, birth, age.value),
+  }
+}
+
+fn with_definition(wording: Str, definition: Text?) -> Text {
+  if definition is some(aside) { "{wording} ({aside})" } else { wording }
 }
 
 // Returns each way to cut `text` at one of the keywords, since a name may have one in it too.

@@ -82,6 +82,18 @@ test "only a length of time has a measure, and a phrase has its definition's" {
     == [none, :day, :week, none, :week, :day, :year, none]
 }
 
+test "a weekday waits if the very next statement is one date" {
+  (parts, waits) = each(
+    ("on Friday 15 June, on a Monday", [true, false, false]),
+    ("on Friday, and on June 15, 1912, on 1 May", [true, false, false]),
+    ("on Friday Saturday, 15 June", [false, true, false]),
+    ("on a Monday, on Friday 15 June", [false, true, false]),
+    ("on Friday at Christmas, on 15 June", [false, false, false]),
+  )
+
+  expect read_sentence(sample(), "the fire is {parts}").map(each => each.waits_for_date) == waits
+}
+
 test "an \"and\" after a comma can be in capitals, like any other word" {
   expect facts_in("THE FIRE IS IN MAY, AND ON A MONDAY")
     == facts_in("the fire is in May, on a Monday")
