@@ -1,6 +1,5 @@
 import cli
 import io
-import ./book { Book }
 import ./checker
 import ./notes { BadNotes }
 import ./overruns { Overrun }
@@ -89,13 +88,15 @@ fn main() -> u8 {
   }
 
   if options.queries {
-    drawn = sheet.draw_up(book) catch overrun { return refuse(book, overrun, with_queries: true) }
+    drawn = sheet.draw_up(book) catch overrun {
+      return refuse(overrun, overrun.advice(book, moved => overruns.sort_out(moved).kept))
+    }
+
     return print_report(report.write_sheet(drawn, options.all), not drawn.entries.is_empty())
   }
 
-  verdict = checker.check(book)
-  if overruns.find(book, verdict) is some(overrun) {
-    return refuse(book, overrun, with_queries: false)
+  verdict = overruns.check(book) catch overrun {
+    return refuse(overrun, overrun.advice(book, moved => moved))
   }
 
   print_report(report.write(book, verdict, options.all), verdict is :clash(_))
@@ -110,9 +111,9 @@ fn print_report(text: Str, has_clash: Bool) -> u8 {
   if has_clash { 1 } else { 0 }
 }
 
-fn refuse(book: Book, overrun: Overrun, with_queries: Bool) -> u8 {
-  io.print_error("timeline: {overrun.reason}")
-  if overrun.advice(book, with_queries) is some(advice) { io.print_error("timeline: {advice}") }
+fn refuse(overrun: Overrun, advice: Str?) -> u8 {
+  io.print_error("timeline: {overrun.reason()}")
+  if advice is some(words) { io.print_error("timeline: {words}") }
   2
 }
 

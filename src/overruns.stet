@@ -6,19 +6,50 @@ import ./calendar { Day, Year, cycle, far_ahead, last_day, long_ago, margin }
 import ./checker { Verdict }
 import ./day_set { Range, whole_calendar }
 import ./facts { Fact, earlier_of, holds_when_mixed, later_of }
-import ./queries { Query }
+import ./queries { Query, Sorted }
 import ./solver { Network }
 
-pub table Overrun | reason: Str {
-  early           | "these clues reach back to a birth before the year 1, where the calendar begins"
-  late            | "these clues reach on to a birth after the year 9999, where the calendar ends"
-  unknown         | "these clues span too many years to tell if a birth outside the calendar fits"
+// The end of the calendar that a birth would be beyond.
+pub type End = early | late
+
+pub type Overrun =
+  | lost_days(End)    // The clues fit, but an event could have more days.
+  | false_clash(End)  // The clash's clues could all be true.
+  | unknown           // The clash's births could be too far off to try.
+
+pub fn Overrun.end(self) -> End? {
+  match self {
+    :lost_days(end) | :false_clash(end) => end
+    :unknown => none
+  }
+}
+
+pub fn Overrun.reason(self) -> Str {
+  match @end() {
+    some(:early) => "these clues reach back to a birth before the year 1, where the calendar begins"
+    some(:late) => "these clues reach on to a birth after the year 9999, where the calendar ends"
+    none => "these clues span too many years to tell if a birth outside the calendar fits"
+  }
 }
 
 const anywhere = Range { first: long_ago, last: far_ahead }
 
 // How many days a clash's gaps can add up to, and leave room in the margin. It's 900,000 years.
 const longest_reach = 900_000 * 12 * 31
+
+// Checks a book, and fails with an overrun unless its verdict stands.
+pub fn check(book: Book) -> Verdict {
+  verdict = checker.check(book)
+  if find(book, verdict) is some(overrun) { fail overrun }
+  verdict
+}
+
+// Sorts out a book's clues, and fails with an overrun unless each query's clash stands.
+pub fn sort_out(book: Book) -> Sorted {
+  sorted = queries.sort_out(book)
+  if find_in_queries(book, sorted.queries) is some(overrun) { fail overrun }
+  sorted
+}
 
 // Returns none if the verdict stands.
 pub fn find(book: Book, verdict: Verdict) -> Overrun? {
@@ -39,14 +70,14 @@ pub fn find(book: Book, verdict: Verdict) -> Overrun? {
 
   match verdict {
     :clash(clues) => find_in_clash(book, clues)
-    :dates(_) if loses_early_days(book) => :early
-    :dates(dates) if loses_late_days(book, dates) => :late
+    :dates(_) if loses_early_days(book) => :lost_days(:early)
+    :dates(dates) if loses_late_days(book, dates) => :lost_days(:late)
     :dates(_) => none
   }
 }
 
 // Returns none if each query's clash stands.
-pub fn find_in_queries(book: Book, found: [Query]) -> Overrun? {
+fn find_in_queries(book: Book, found: [Query]) -> Overrun? {
   claim if result is none {
     every query in found { stands(book, query.clash) }
   }
@@ -136,7 +167,7 @@ fn find_in_clash(book: Book, clues: [Clue]) -> Overrun? {
   }
 
   up_to_the_end = Network.new(book.events.size, facts, Range { first: long_ago, last: last_day })
-  if up_to_the_end.earliest_timeline() is none { :late } else { :early }
+  :false_clash(if up_to_the_end.earliest_timeline() is none { :late } else { :early })
 }
 
 fn is_dated(book: Book, fact: Fact) -> Bool {
@@ -159,32 +190,40 @@ fn reach(book: Book, fact: Fact) -> Int {
 
 // ---- Moving the book
 
-// Says how to move the book, if a move has been tried that leaves no overrun.
-pub fn Overrun.advice(self, book: Book, with_queries: Bool = false) -> Str? {
-  match self {
-    :early if fits_if_moved(book, 1, 9999 / 400, with_queries) =>
+// Says how to move the book, if a move has been tried that leaves no overrun. `keep` gives a moved
+// book with just the clues that would be checked, or fails with an overrun.
+pub fn Overrun.advice(self, book: Book, keep: fn(Book) -> Book fails Overrun) -> Str? {
+  match try @end() {
+    :early if fits_if_moved(book, 1, 9999 / 400, keep) =>
       "it repeats every 400 years, so add 400, or a multiple of it, to all of your years"
-    :late if fits_if_moved(book, -9999 / 400, -1, with_queries) =>
+    :late if fits_if_moved(book, -9999 / 400, -1, keep) =>
       "it repeats every 400 years, so subtract 400, or a multiple of it, from all of your years"
-    :early | :late | :unknown => none
+    :early | :late => none
   }
 }
 
-fn fits_if_moved(book: Book, least_cycles: Int, most_cycles: Int, with_queries: Bool) -> Bool {
+// Tries the earliest move first.
+fn fits_if_moved(
+  book: Book,
+  least_cycles: Int,
+  most_cycles: Int,
+  keep: fn(Book) -> Book fails Overrun,
+) -> Bool {
   for cycles in least_cycles..=most_cycles {
-    var moved = moved_book(book, cycles) else continue
-    if with_queries {
-      sorted = queries.sort_out(moved)
-      if find_in_queries(moved, sorted.queries) is not none { continue }
-      moved = sorted.kept
+    moved = moved_book(book, cycles) else continue
+    kept = keep(moved) catch _ { continue }
+
+    // This only saves time. `check` would find it too, but only after working out every event's
+    // days, and as many as 24 moves may be too early.
+    if loses_early_days(kept) { continue }
+
+    _ = check(kept) catch overrun {
+      // A later move would leave even less room for late days.
+      if overrun is :lost_days(:late) { return false }
+      continue
     }
 
-    if loses_early_days(moved) { continue }
-    verdict = checker.check(moved)
-    if find(moved, verdict) is none { return true }
-
-    // It has lost late days, and moving on would leave it even less room for them.
-    if verdict is :dates(_) { return false }
+    return true
   }
 
   false

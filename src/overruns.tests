@@ -14,7 +14,7 @@ fn is_cut_short(years: Str, clues: [Str]) -> Bool { overrun_in(years, clues) is 
 
 fn advises_a_move(years: Str, clues: [Str]) -> Bool {
   overrun = overrun_in(years, clues) else panic("the book fits as it is")
-  overrun.advice(book_of(years, clues)) is not none
+  overrun.advice(book_of(years, clues), moved => moved) is not none
 }
 
 test "the calendar's first day is early enough, and the day before it isn't" {
@@ -51,22 +51,26 @@ const bob = "Bob was born in 1912"
 
 test "the calendar's last day is late enough, and the day after it isn't" {
   expect overrun_in("9998", ["Ada was born 365 days after the trial", bob]) is none
-  expect overrun_in("9998", ["Ada was born 366 days after the trial, after 1912", bob]) == :late
+  expect overrun_in("9998", ["Ada was born 366 days after the trial, after 1912", bob])
+    == :lost_days(:late)
   expect overrun_in("9998", ["Ada was born 366 days after the trial, 1912 to 9999", bob]) is none
-  expect overrun_in("9999", ["Ada was born after the trial", bob]) == :late
-  expect overrun_in("1912", ["Ada was born after 9999"]) == :late
+  expect overrun_in("9999", ["Ada was born after the trial", bob]) == :lost_days(:late)
+  expect overrun_in("1912", ["Ada was born after 9999"]) == :false_clash(:late)
 }
 
 test "a birth may run past 9999 if it has no limit, or costs no day of the calendar" {
   expect overrun_in("9999", ["Ada was born at most 2 years after the trial", bob]) is none
   child = "Bob was born 20 years after Ada's birth"
   expect overrun_in("9900", ["Ada was born after the trial", child]) is none
-  expect overrun_in("9900", ["Ada was born at most 90 years after the trial", child]) == :late
+  expect overrun_in("9900", ["Ada was born at most 90 years after the trial", child])
+    == :lost_days(:late)
 }
 
 test "a scene never loses a day to a birth, even one with no limit" {
-  expect overrun_in("9990", ["Ada was born at least 3400 days after the trial", bob]) == :late
-  expect overrun_in("0010", ["Ada was born at least 3400 days before the trial", bob]) == :early
+  expect overrun_in("9990", ["Ada was born at least 3400 days after the trial", bob])
+    == :lost_days(:late)
+  expect overrun_in("0010", ["Ada was born at least 3400 days before the trial", bob])
+    == :lost_days(:early)
 }
 
 test "births may be too far apart for the calendar, with no date at all" {
@@ -85,7 +89,7 @@ test "a real clash stands, however far apart its dates are, or if it has none" {
 }
 
 test "a clash is refused if a birth could be too far off to try" {
-  expect overrun_in("1912", ["Ada is 999999 at the trial"]) == :early
+  expect overrun_in("1912", ["Ada is 999999 at the trial"]) == :false_clash(:early)
   expect overrun_in("1912", ["Ada is 3652058 at the trial"]) == :unknown
   expect overrun_in("1912", ["Ada was born at least 3652058 years after the trial"]) == :unknown
   expect overrun_in("1912", ["the trial is 3652058 years after the trial"]) is none

@@ -50,13 +50,8 @@ pub fn draw_up(book: Book) -> Sheet {
     }
   }
 
-  Sorted { kept, queries: found } = queries.sort_out(book)
-  if overruns.find_in_queries(book, found) is some(overrun) { fail overrun }
-
-  verdict = checker.check(kept)
-  if overruns.find(kept, verdict) is some(overrun) { fail overrun }
-  :dates(dates) = verdict else panic("the kept clues can all be true")
-
+  Sorted { kept, queries: found } = overruns.sort_out(book)
+  :dates(dates) = overruns.check(kept) else panic("the kept clues can all be true")
   entries = found.map(query => Entry { query, suggestion: suggest(kept, dates, query.clue) })
   Sheet { entries, kept, dates }
 }
