@@ -1,6 +1,7 @@
 import cli
 import io
 import ./checker
+import ./moves
 import ./notes { BadNotes }
 import ./overruns { Overrun }
 import ./report
@@ -89,14 +90,14 @@ fn main() -> u8 {
 
   if options.queries {
     drawn = sheet.draw_up(book) catch overrun {
-      return refuse(overrun, overrun.advice(book, moved => overruns.sort_out(moved).kept))
+      return refuse(overrun, moves.advice(book, overrun, moved => overruns.sort_out(moved).kept))
     }
 
     return print_report(report.write_sheet(drawn, options.all), not drawn.entries.is_empty())
   }
 
   verdict = overruns.check(book) catch overrun {
-    return refuse(overrun, overrun.advice(book, moved => moved))
+    return refuse(overrun, moves.advice(book, overrun, moved => moved))
   }
 
   print_report(report.write(book, verdict, options.all), verdict is :clash(_))

@@ -1,21 +1,16 @@
 import ./notes
 
-fn book_of(years: Str, clues: [Str]) -> Book {
+pub fn book_of(years: Str, clues: [Str]) -> Book {
   lines = clues.map(clue => "p. 1: {clue}").join("\n")
   notes.read_book("years: {years}\nscene: the trial\npeople: Ada, Bob\n{lines}")
 }
 
-fn overrun_in(years: Str, clues: [Str]) -> Overrun? {
+pub fn overrun_in(years: Str, clues: [Str]) -> Overrun? {
   book = book_of(years, clues)
   find(book, checker.check(book))
 }
 
 fn is_cut_short(years: Str, clues: [Str]) -> Bool { overrun_in(years, clues) is not none }
-
-fn advises_a_move(years: Str, clues: [Str]) -> Bool {
-  overrun = overrun_in(years, clues) else panic("the book fits as it is")
-  overrun.advice(book_of(years, clues), moved => moved) is not none
-}
 
 test "the calendar's first day is early enough, and the day before it isn't" {
   expect not is_cut_short("0033", ["Ada was born 32 years before the trial"])
@@ -47,7 +42,7 @@ test "a real clash stands, whenever it's set" {
   expect not is_cut_short("0033", ["Ada is 19 at the trial", "Ada is 20 at the trial"])
 }
 
-const bob = "Bob was born in 1912"
+pub const bob = "Bob was born in 1912"
 
 test "the calendar's last day is late enough, and the day after it isn't" {
   expect overrun_in("9998", ["Ada was born 365 days after the trial", bob]) is none
@@ -93,24 +88,4 @@ test "a clash is refused if a birth could be too far off to try" {
   expect overrun_in("1912", ["Ada is 3652058 at the trial"]) == :unknown
   expect overrun_in("1912", ["Ada was born at least 3652058 years after the trial"]) == :unknown
   expect overrun_in("1912", ["the trial is 3652058 years after the trial"]) is none
-}
-
-test "a move is advised only if the whole book would then fit" {
-  expect advises_a_move("1912", ["Ada is 9910 at the trial", bob])
-  expect not advises_a_move("1912", ["Ada is 9911 at the trial", bob])
-  expect not advises_a_move("0001 to 9600", ["Ada is 45 at the trial", bob])
-
-  pilate = "Ada is 45 at the trial"
-  expect advises_a_move("0033", [pilate, "Bob was born {each("in", "on or after")} 9599"])
-  expect not advises_a_move("0033", [pilate, "Bob was born in 9600"])
-  expect not advises_a_move("0033", [pilate, "Bob was born 9600 years after the trial"])
-
-  late = "Ada was born 2 years after the trial"
-  expect advises_a_move("9999", [late, "Bob was born {each("in", "on or before")} 0401"])
-  expect not advises_a_move("9999", [late, "Bob was born in 0400"])
-  expect not advises_a_move("9999", [late, "Bob is 9700 at the trial"])
-}
-
-test "a move is advised if it would bring a real clash to light" {
-  expect advises_a_move("0033", ["Bob was born on 29 February 0033", "Ada is 45 at the trial"])
 }
