@@ -156,6 +156,7 @@ pub spec fn means_time(glossary: Glossary, text: Str, pattern: Pattern) -> Bool 
 
 // Neither the "a month" in "at least a month" nor the "twenty" in "twenty years old" is a phrase.
 spec fn has_no_phrase_inside(glossary: Glossary, text: Str) -> Bool {
+  opaque
   rest = plain(text).strip_prefix("at least ")
     else plain(text).strip_prefix("at most ")
     else times.without_preposition(plain(text))

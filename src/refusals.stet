@@ -159,6 +159,10 @@ fn refuse_amount_as_date(glossary: Glossary, part: Str) {
 
 // With "a month" defined, "at least a month" could mean the calendar's month or the editor's.
 fn refuse_defined_amount(glossary: Glossary, text: Str, kind: Str) {
+  claim if succeeds {
+    glossary.phrase(text) is none and has_no_phrase_inside(glossary, text)
+  }
+
   if glossary.phrase_in(text, :amount) is some(found) { refuse_for_phrase(text, kind, found) }
 }
 
