@@ -1,8 +1,7 @@
-import time
-import ./helpers { CalendarDay }
+import ./helpers { CalendarDay, date_numbered }
 
 fn agrees_with_the_library(day: Day) {
-  expected = time.Date.of(1, 1, 1)?.plus_days(day) else panic("the day is in the calendar")
+  expected = date_numbered(day)
   date = Date { year: expected.year, month: expected.month, day: expected.day }
   expect date_of(day) == date and day_of(date) == day
   expect Int(weekday_of(day)) + 1 == expected.weekday()

@@ -1,5 +1,4 @@
-import time
-import ./helpers { day }
+import ./helpers { date_numbered, day }
 
 fn months(count: Int) -> Gap { :elapsed(:months, count, count) }
 
@@ -19,7 +18,7 @@ test "a month from the 31st is the end of a shorter month" {
 
 test "moving by months agrees with the standard library" (count: i8) {
   for start in day("1899-12-01")..day("1900-04-01") {
-    date = time.Date.of(1, 1, 1)?.plus_days(start)?.plus_months(count) else panic("it's in range")
+    date = date_numbered(start).plus_months(count) else panic("it's in range")
     expect months(count).earliest_day(start) == day("{date}")
   }
 }

@@ -7,6 +7,7 @@ import ./author
 import ./book { Book }
 import ./checker { Verdict }
 import ./facts { Fact }
+import ./helpers
 import ./notes
 import ./reader { weekday_names }
 
@@ -146,7 +147,7 @@ test "a clue about a scene says the same whatever the scene is called" {
 
 test "a scene that's called by the words of any date is never read as one, even a defined one" {
   var rng = random.new(each(0..60))
-  day = author.plus(time.Date.of(1912, 1, 1) else panic("it's a date"), rng.below(1500), :day)
+  day = author.plus(helpers.date("1912-01-01"), rng.below(1500), :day)
   (weekday, date) = (author.weekday_part(edit rng, day), author.date_part(edit rng, day))
   for name in [
     weekday.range,
@@ -217,7 +218,7 @@ fn expect_heeded(phrase: Str, words: Str) {
 
 test "a defined length of time is never ignored, whichever words around it are in its phrase" {
   var rng = random.new(each(0..300))
-  from = time.Date.of(1912, 6, 1) else panic("it's a date")
+  from = helpers.date("1912-06-01")
   date = author.plus(from, rng.below(5) - 2, author.Measure.all[rng.below(5)])
   part = author.elapsed_part(edit rng, date, 0, "the fire", from)
   words = (part.range + part.closing).trim_suffix(" the fire")
@@ -243,7 +244,7 @@ test "a defined length of time is never ignored for want of its \"a\" or \"the\"
 
 test "a defined date never means the calendar's, whatever word leads to it" {
   var rng = random.new(each(0..60))
-  day = author.plus(time.Date.of(1912, 1, 1) else panic("it's a date"), rng.below(1500), :day)
+  day = author.plus(helpers.date("1912-01-01"), rng.below(1500), :day)
   var date = author.date_part(edit rng, day).range
   for opening in ["on or ", "after ", "before ", "from "] { date = date.trim_prefix(opening) }
   defined = "define {date}: 1 May to 2 May"

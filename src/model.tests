@@ -3,7 +3,9 @@
 
 import time { Date }
 import ./checker
+import ./helpers { date }
 import ./notes
+import ./reader
 import ./report
 
 // Each event is kept to eight days, around the ends of months and a leap day.
@@ -38,8 +40,6 @@ table Sentence   | text: Str {
 }
 
 const windows: List<Sentence> = [:fire_window, :wedding_window, :birth_window]
-
-fn date(text: Str) -> Date { Date.parse(text) else panic("not a date") }
 
 fn plus_months(start: Date, count: Int) -> Date {
   start.plus_months(count) else panic("it's in the calendar")
@@ -87,22 +87,6 @@ fn report_on(sentences: [Sentence]) -> Text {
   report.write(book, checker.check(book), true)
 }
 
-fn listed_date(words: [Str]) -> Date {
-  month = time.month_names.find_where(name => name.starts_with(words[1])) else panic("no month")
-  date("{words[2]}-{(month + 1).zero_pad(2)}-{words[0].pad_start(2, '0')}")
-}
-
-// Reads one event's days back from its paragraph of the report.
-fn listed_days(paragraph: Str) -> List<Date> {
-  paragraph.lines()[1..].flat_map(line => {
-    words = line.words().list()
-    is_weekly = words[1] == "from"
-    first = listed_date(words[if is_weekly { 2 } else { 1 }..])
-    last = listed_date(words.last_items(3))
-    first.through(last).filter(day => not is_weekly or day.weekday() == first.weekday())
-  })
-}
-
 fn listed_sentences(clash: Str) -> List<Sentence> {
   clash.lines()[1..].map(line => {
     Sentence.all[line.cut(':').0.trim_prefix("  p. ").to_int() else panic("no page")]
@@ -123,7 +107,7 @@ fn agrees_with_brute_force(chosen: [Sentence]) {
     return
   }
 
-  expect printed.split_text("\n\n").list()[1..].map(paragraph => listed_days(paragraph)) == [
+  expect reader.read_paragraphs(printed).map(paragraph => paragraph.days) == [
     in_order(timelines.map(timeline => timeline.fire)),
     in_order(timelines.map(timeline => timeline.wedding)),
     in_order(timelines.map(timeline => timeline.birth)),

@@ -1,15 +1,11 @@
 import ./facts { Fact }
-import ./helpers { day }
+import ./helpers { day, period }
 
 fn range(first: Str, last: Str) -> Range { Range { first: day(first), last: day(last) } }
 
-fn between(event: Size, first: Str, last: Str) -> Fact {
-  :falls(event, :period(day(first), day(last)))
-}
-
 test "the holes in one event's days carry over to another's" {
   facts: List<Fact> = [
-    between(0, "1912-06-01", "1912-06-10"),
+    :falls(0, period("1912-06-01", "1912-06-10")),
     :falls(0, :weekdays([:saturday])),
     :follows(1, 0, :elapsed(:days, 1, 2)),
   ]
@@ -22,7 +18,7 @@ test "the holes in one event's days carry over to another's" {
 
 test "a day goes if it suits each fact alone, but not both together" {
   facts: List<Fact> = [
-    between(0, "1913-01-01", "1913-04-15"),
+    :falls(0, period("1913-01-01", "1913-04-15")),
     :follows(1, 0, :elapsed(:months, 1, 1)),
     :follows(1, 0, :elapsed(:days, 31, 31)),
   ]
@@ -36,6 +32,9 @@ test "an event with no facts can be on any day" {
 }
 
 test "facts that clash leave nothing" {
-  facts: List<Fact> = [between(0, "1912-06-02", "1912-06-07"), :falls(0, :weekdays([:saturday]))]
+  facts: List<Fact> = [
+    :falls(0, period("1912-06-02", "1912-06-07")),
+    :falls(0, :weekdays([:saturday])),
+  ]
   expect possible_days(Network.new(1, facts)) is none
 }

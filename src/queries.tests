@@ -1,5 +1,6 @@
 import time
 import ./author
+import ./helpers
 import ./notes
 import ./reader { weekday_names }
 
@@ -27,8 +28,7 @@ test "clues are taken by page, then line, then place in the sentence" {
 }
 
 test "a wrong weekday never costs the date that follows it, however that's written" {
-  first = time.Date.of(1912, 1, 1) else panic("it's a date")
-  date = author.plus(first, 5 * each(0..74), :day)
+  date = author.plus(helpers.date("1912-01-01"), 5 * each(0..74), :day)
   (month, nth) = (time.month_names[date.month - 1], author.ordinal(date.day))
   (next, previous) = (weekday_names[date.weekday() % 7], weekday_names[(date.weekday() + 5) % 7])
   for weekdays in ["on {next}", "a {previous} or a {next}", "on market day"] {

@@ -1,7 +1,6 @@
-import time { Date }
 import ./book { Event }
 import ./day_set
-import ./helpers { CalendarDay }
+import ./helpers { CalendarDay, date_numbered }
 import ./reader
 import ./notes
 
@@ -56,10 +55,6 @@ table Step   | days: Int {
   eight_days | 8
   fortnight  | 14
   months     | 100
-}
-
-fn date_numbered(day: Int) -> Date {
-  Date.of(1, 1, 1)?.plus_days(day) else panic("it's in the calendar")
 }
 
 fn reads_back(days: [Day], lists_all: Bool) {

@@ -1,7 +1,7 @@
 import time
 import ./author
 import ./glossary { Unreadable }
-import ./helpers { day }
+import ./helpers { dates_in_years, period }
 
 const fire = 0
 const wedding = 1
@@ -108,8 +108,7 @@ test "births and ages" {
 test "every date of a year is read, in every way of writing it" {
   glossary = sample()
   year = each(1, 79, 800, 1900, 1912, 2000, 9999)
-  first = time.Date.of(year, 1, 1) else panic("no such year")
-  for date in first.through(time.Date.of(year, 12, 31) else panic("no such year")) {
+  for date in dates_in_years(year, year) {
     (month, nth, digits) =
       (time.month_names[date.month - 1], author.ordinal(date.day), year.zero_pad(4))
     for text in [
@@ -120,7 +119,7 @@ test "every date of a year is read, in every way of writing it" {
       "the {nth} of {month}, {digits}",
     ] {
       expect read_sentence(glossary, "the fire is on {text}").map(each => each.fact)
-        == [:falls(fire, :period(day("{date}"), day("{date}")))]
+        == [:falls(fire, period("{date}", "{date}"))]
     }
   }
 }

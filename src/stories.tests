@@ -7,6 +7,7 @@ import time { Date }
 import ./author { Meaning, Part, one_of, plus }
 import ./book { Book }
 import ./checker
+import ./helpers { dates_in_years }
 import ./notes { BadNotes, Mistake }
 import ./reader
 import ./report
@@ -57,9 +58,7 @@ fn made_up(seed: Int, slips: Int = 0) -> Story {
     date_in(edit rng, first - 1 - rng.below(30))
   }
 
-  in_years = (Date.of(first, 1, 1) else panic("no such year")).through(
-    Date.of(last, 12, 31) else panic("no such year")
-  )
+  in_years = dates_in_years(first, last)
   years = if first == last {
     first.zero_pad(4)
   } else {

@@ -1,6 +1,6 @@
 import time { Date }
 import ./author { plus }
-import ./helpers { day }
+import ./helpers { dates_in_years, day }
 import ./notes
 
 // Without this she's tried on every day of the calendar, which is slow.
@@ -199,8 +199,7 @@ table Habit | words: Str {
 }
 
 fn Habit.days(self) -> List<Date> {
-  first = Date.of(1912, 1, 1) else panic("no such date")
-  first.through(plus(first, 730, :day)).filter(date => match self {
+  dates_in_years(1912, 1913).filter(date => match self {
     :leap_day => date.month == 2 and date.day == 29
     :month_end => date.day == 31
     :unlucky => date.day == 13 and date.weekday() == 5

@@ -1,10 +1,4 @@
-import ./helpers { day }
-
-fn period(first: Str, last: Str) -> Pattern { :period(day(first), day(last)) }
-
-fn yearly(first: (Int, Int), last: (Int, Int)) -> Pattern {
-  :yearly(MonthDay { month: first.0, day: first.1 }, MonthDay { month: last.0, day: last.1 })
-}
+import ./helpers { day, period, yearly }
 
 test "weekdays" {
   expect parse_pattern(each("on a saturday", "on saturday", "saturday")) == :weekdays([:saturday])
