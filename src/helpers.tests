@@ -1,8 +1,10 @@
-// Makes the dates and patterns that tests share. Its dates come from the standard library, with no
-// help from this program's calendar.
+// Makes the dates, patterns and books that tests share. Its dates come from the standard library,
+// with no help from this program's calendar.
 
 import time { Date }
+import ./book { Book }
 import ./calendar { Day }
+import ./notes
 import ./patterns { MonthDay, Pattern }
 
 // A day that notes or a report can name.
@@ -28,3 +30,11 @@ pub fn period(first: Str, last: Str) -> Pattern { :period(day(first), day(last))
 pub fn yearly(first: (Int, Int), last: (Int, Int)) -> Pattern {
   :yearly(MonthDay { month: first.0, day: first.1 }, MonthDay { month: last.0, day: last.1 })
 }
+
+// Reads notes that begin with `setting`, and go on with these lines.
+pub fn book_of(setting: Str, lines: [Str]) -> Book {
+  notes.read_book("{setting}\n{lines.join("\n")}")
+}
+
+// Makes a line of the notes from each sentence.
+pub fn on_page_one(sentences: [Str]) -> List<Text> { sentences.map(sentence => "p. 1: {sentence}") }

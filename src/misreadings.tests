@@ -8,11 +8,10 @@ import ./book { Book }
 import ./checker { Verdict }
 import ./facts { Fact }
 import ./helpers
-import ./notes
 import ./reader { weekday_names }
 
 fn read(lines: [Str]) -> Book? {
-  notes.read_book("years: 1912 to 1916\n{lines.join("\n")}") catch _ { return none }
+  helpers.book_of("years: 1912 to 1916", lines) catch _ { return none }
 }
 
 // Some things that a scene could be, and the words that go around one or a list of them.

@@ -3,8 +3,7 @@
 
 import time { Date }
 import ./checker
-import ./helpers { date }
-import ./notes
+import ./helpers { book_of, date }
 import ./reader
 import ./report
 
@@ -82,8 +81,8 @@ fn timelines_that_fit(sentences: [Sentence]) -> List<Timeline> {
 
 // Each sentence's page is its position in the table.
 fn report_on(sentences: [Sentence]) -> Text {
-  clues = sentences.map(sentence => "p. {Int(sentence)}: {sentence.text}").join("\n")
-  book = notes.read_book("{setting}\n{clues}")
+  clues = sentences.map(sentence => "p. {Int(sentence)}: {sentence.text}")
+  book = book_of(setting, clues)
   report.write(book, checker.check(book), true)
 }
 

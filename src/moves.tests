@@ -1,8 +1,8 @@
-import ./overruns { bob, book_of, overrun_in }
+import ./overruns { bob, overrun_in, trial_in }
 
 fn advises_a_move(years: Str, clues: [Str]) -> Bool {
   overrun = overrun_in(years, clues) else panic("the book fits as it is")
-  advice(book_of(years, clues), overrun, moved => moved) is not none
+  advice(trial_in(years, clues), overrun, moved => moved) is not none
 }
 
 test "a move is advised only if the whole book would then fit" {

@@ -1,12 +1,11 @@
-import ./notes
+import ./helpers { book_of, on_page_one }
 
-pub fn book_of(years: Str, clues: [Str]) -> Book {
-  lines = clues.map(clue => "p. 1: {clue}").join("\n")
-  notes.read_book("years: {years}\nscene: the trial\npeople: Ada, Bob\n{lines}")
+pub fn trial_in(years: Str, clues: [Str]) -> Book {
+  book_of("years: {years}\nscene: the trial\npeople: Ada, Bob", on_page_one(clues))
 }
 
 pub fn overrun_in(years: Str, clues: [Str]) -> Overrun? {
-  book = book_of(years, clues)
+  book = trial_in(years, clues)
   find(book, checker.check(book))
 }
 

@@ -1,12 +1,11 @@
 import time
 import ./author
 import ./helpers
-import ./notes
 import ./reader { weekday_names }
 
 // Returns each query's clue, and then those that it's against. The first of `lines` is line 3.
 fn queried(lines: [Str]) -> List<List<Text>> {
-  book = notes.read_book("years: 1912\nscenes: the fire, the ball\n{lines.join("\n")}")
+  book = helpers.book_of("years: 1912\nscenes: the fire, the ball", lines)
   Sorted { kept, queries } = sort_out(book)
   expect kept.clues.size + queries.size == book.clues.size
   queries.map(query => ([query.clue] + query.against()).map(clue => {

@@ -1,11 +1,10 @@
 import ./book { Event }
 import ./day_set
-import ./helpers { CalendarDay, date_numbered }
+import ./helpers { CalendarDay, book_of, date_numbered }
 import ./reader
-import ./notes
 
 fn report_on(clues: Str, lists_all: Bool = false) -> List<Text> {
-  book = notes.read_book("years: 1912\nscene: the fire\n{clues}")
+  book = book_of("years: 1912\nscene: the fire", [clues])
   write(book, checker.check(book), lists_all).lines().map(line => "{line}")
 }
 

@@ -1,23 +1,21 @@
 import time { Date }
 import ./author { plus }
-import ./helpers { dates_in_years, day }
-import ./notes
+import ./helpers { book_of, dates_in_years, day, on_page_one }
 
 // Without this she's tried on every day of the calendar, which is slow.
 const born_in_1900 = "Ada was born in 1900"
 
 // Returns the suggestion for the last of these clues, when the others are kept.
 fn for_last(clues: [Str], years: Str = "1912 to 1913") -> Suggestion {
-  lines = clues.map(clue => "p. 1: {clue}").join("\n")
-  var book = notes.read_book("""
+  setting = """
     years: {years}
     scenes: the fire, the ball
     person: Ada
     define the weekend: Saturday or Sunday
     define a year: 360 to 370 days
     define a few days: 1 to 2 weeks
-    {lines}
-    """)
+    """
+  var book = book_of(setting, on_page_one(clues))
   expect checker.check(book) is :clash(_)
   queried = book.clues.pop() else panic("no clue")
   :dates(dates) = checker.check(book) else panic("the kept clues clash")
